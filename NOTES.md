@@ -1,0 +1,19 @@
+# Notes
+
+## Open questions
+- **Where does the image rectangle end?** SPEC.md doesn't say. It runs from (0, 0) to (width, height),
+  edges included. A caller who puts pixel centers on whole numbers loses the half pixel left of
+  and above the first ones, and gains one at the far edges.
+- **Which coefficients?** SPEC.md gives no count. There are three radial and two tangential ones,
+  as in the usual five-number calibration. Rational, thin-prism and skew terms aren't modeled.
+- **Is a flagged calibration still usable?** It's taken to be, since SPEC.md also has pixels past the
+  fold refused one by one. So the flag is a field of the inverter, and not a failure to build it.
+
+## Rules that must always hold
+1. A point that I get back, when distorted again, lands within the tolerance of my pixel.
+2. I never get an answer for a pixel outside the image.
+3. I never get an answer for a pixel beyond the fold, nor a point from the far side of the fold.
+4. A batch gives me one result for each pixel, in my order, and each is what a single call gives.
+5. If the lens folds back before a corner of the image, I'm told when I build the inverter.
+6. A pixel that's in the image and inside the fold gets its answer, unless floating point can't
+   reach the tolerance.

@@ -1,0 +1,3 @@
+# undistort
+
+A Stet package that turns the distorted pixel positions of a calibrated camera into ideal ones.
