@@ -1,0 +1,13 @@
+// Points in a plane, with componentwise arithmetic.
+
+pub data Point { x: F64, y: F64 }
+pub Point is vector
+
+pub fn Point.times(self, other: Point) -> Point { Point { x: @x * other.x, y: @y * other.y } }
+
+pub fn Point.over(self, other: Point) -> Point { Point { x: @x / other.x, y: @y / other.y } }
+
+pub fn Point.dot(self, other: Point) -> F64 { @x * other.x + @y * other.y }
+
+// Returns the distance from the origin.
+pub fn Point.length(self) -> F64 { @x.hypot(@y) }
