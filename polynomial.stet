@@ -1,0 +1,77 @@
+// Polynomials in one variable, as slices of coefficients with the constant term first.
+
+pub fn evaluate(coefficients: [F64], x: F64) -> F64 {
+  var value = 0.0
+  for coefficient in reverse coefficients { value = value * x + coefficient }
+  value
+}
+
+pub fn product(a: [F64], b: [F64]) -> List<F64> {
+  if a.is_empty() or b.is_empty() { return [] }
+
+  var result = List.filled(a.size + b.size - 1, 0.0)
+  for i, left in a {
+    for j, right in b { result[i + j] += left * right }
+  }
+
+  result
+}
+
+// Returns each x from 0 up at which the polynomial turns negative or stops being negative, in
+// rising order.
+//
+// A polynomial is monotonic between the sign changes of its derivative, so it has at most one of
+// its own in each such stretch. Working back from the highest derivative therefore finds even a dip
+// that's too narrow for a scan to notice.
+pub fn sign_changes(coefficients: [F64]) -> List<F64> {
+  var changes = List<F64>()
+  for order in reverse 0..coefficients.size {
+    changes = sign_changes_between(derivative(coefficients, order), changes)
+  }
+
+  changes
+}
+
+// The polynomial has to be monotonic between its turning points.
+fn sign_changes_between(coefficients: [F64], turning_points: [F64]) -> List<F64> {
+  var changes = List<F64>(), low = 0.0
+  for high in turning_points + [F64.max_value()] {
+    if is_negative_at(coefficients, low) != is_negative_at(coefficients, high) {
+      changes.push(bisect(coefficients, low, high))
+    }
+
+    low = high
+  }
+
+  changes
+}
+
+// Returns the last float before the sign changes. Halving the count of floats that are left, and
+// not the distance, takes at most 64 steps at any scale.
+fn bisect(coefficients: [F64], low: F64, high: F64) -> F64 {
+  starts_negative = is_negative_at(coefficients, low)
+  var before = low.ordered_bits(), after = high.ordered_bits()
+  while before < after and after - before > 1 {
+    middle = before + (after - before) / 2
+    if is_negative_at(coefficients, F64.from_ordered_bits(middle)) == starts_negative {
+      before = middle
+    } else {
+      after = middle
+    }
+  }
+
+  F64.from_ordered_bits(before)
+}
+
+fn is_negative_at(coefficients: [F64], x: F64) -> Bool { evaluate(coefficients, x) < 0.0 }
+
+fn derivative(coefficients: [F64], order: Size) -> List<F64> {
+  var result = List<F64>()
+  for power in order..coefficients.size {
+    var coefficient = coefficients[power]
+    for step in 0..order { coefficient *= F64(power - step) }
+    result.push(coefficient)
+  }
+
+  result
+}
