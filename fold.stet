@@ -1,0 +1,75 @@
+// Finds the radius at which the model stops being one-to-one. All of it is in normalized
+// coordinates.
+//
+// With q = (p2, p1), the model sends a point u at radius r to
+//
+//     u R + r² q + 2 (q·u) u,  where R = 1 + k1 r² + k2 r⁴ + k3 r⁶.
+//
+// That's the gradient of a function, which is strictly convex on any disc about the center where
+// the Jacobian's determinant stays positive. So the model is one-to-one on such a disc, and it
+// folds where the determinant turns negative. Let A = d(r R)/dr, t = r |q|, and c be the cosine of
+// the angle from q to u. Then the determinant is
+//
+//     (A + 6 t c) (R + 2 t c) - 4 t² (1 - c²),
+//
+// a parabola in c, which is lowest either at c = -1 or at its vertex, c = -(A + 3 R) / (16 t).
+
+import ./calibration { Calibration }
+import ./point { Point }
+import ./polynomial
+
+// The largest circle about the center inside which the model is one-to-one.
+pub type Fold {
+  pub readonly radius: F64,
+  radial_factor: F64,  // R on the circle
+  drift: Point,        // r q on the circle
+}
+
+// Returns none if the model never folds.
+pub fn find(lens: Calibration) -> Fold? {
+  radius = try (folds_opposite_q(lens) + folds_at_vertex(lens)).min()
+  Fold { radius, radial_factor: radial_factor(lens, radius), drift: tangential(lens) * radius }
+}
+
+// Whether a point inside the circle distorts to this one.
+//
+// The model sends the circle's point in direction e to r² q + e (r R + 2 r² q·e). So seen from
+// r² q, the distorted circle is at a known distance in every direction. Both sides of the
+// comparison are divided by r, since r² can overflow for a lens with almost no distortion.
+pub fn Fold.encloses(self, distorted: Point) -> Bool {
+  offset = distorted / @radius - @drift
+  distance = offset.length()
+  distance == 0.0 or distance <= @radial_factor + 2.0 * @drift.dot(offset / distance)
+}
+
+// At c = -1 the determinant is (A - 6 t) (R - 2 t). The second factor is the mean of A - 4 t from
+// the center out to r, so the first one always reaches zero sooner.
+fn folds_opposite_q(lens: Calibration) -> List<F64> {
+  q = tangential(lens).length()
+  polynomial.sign_changes([1.0, -6.0 * q, 3.0 * lens.k1, 0.0, 5.0 * lens.k2, 0.0, 7.0 * lens.k3])
+}
+
+// At the vertex the determinant is ((A - R) (9 R - A) - 64 t²) / 16. The first factor and t² are
+// divided by r² here, to leave out the root at the center.
+fn folds_at_vertex(lens: Calibration) -> List<F64> {
+  q = tangential(lens).length()
+  var determinant = polynomial.product(
+    [2.0 * lens.k1, 0.0, 4.0 * lens.k2, 0.0, 6.0 * lens.k3],
+    [8.0, 0.0, 6.0 * lens.k1, 0.0, 4.0 * lens.k2, 0.0, 2.0 * lens.k3],
+  )
+
+  determinant[0] -= 64.0 * q * q
+  polynomial.sign_changes(determinant).filter(radius => is_vertex_a_cosine(lens, radius))
+}
+
+// A vertex outside -1 to 1 isn't any direction's cosine, so the determinant there means nothing.
+fn is_vertex_a_cosine(lens: Calibration, radius: F64) -> Bool {
+  a_plus_3r = [4.0, 0.0, 6.0 * lens.k1, 0.0, 8.0 * lens.k2, 0.0, 10.0 * lens.k3]
+  polynomial.evaluate(a_plus_3r, radius).abs() < 16.0 * radius * tangential(lens).length()
+}
+
+fn radial_factor(lens: Calibration, radius: F64) -> F64 {
+  polynomial.evaluate([1.0, 0.0, lens.k1, 0.0, lens.k2, 0.0, lens.k3], radius)
+}
+
+fn tangential(lens: Calibration) -> Point { Point { x: lens.p2, y: lens.p1 } }

@@ -1,0 +1,83 @@
+import random
+import ./lenses { Skew, circle, off_axis_lens, random_lens, unit_camera }
+
+fn radius_of(lens: Calibration) -> F64 { find(lens)?.radius else F64.infinity() }
+
+// The plain version: it takes differences of the model itself, in many directions.
+fn turns_over_at(lens: Calibration, radius: F64, directions: Size) -> Bool {
+  across = Point { x: radius * 1e-6, y: 0.0 }
+  down = Point { x: 0.0, y: radius * 1e-6 }
+  circle(radius, directions).any(point => {
+    a = lens.distort(point + across) - lens.distort(point - across)
+    b = lens.distort(point + down) - lens.distort(point - down)
+    a.x * b.y - a.y * b.x < 0.0
+  })
+}
+
+fn expect_radius_matches_scan(lens: Calibration) {
+  radius = radius_of(lens)
+  for step in 1..=40 {
+    expect not turns_over_at(lens, min(radius, 10.0) * 0.999 * F64(step) / 40.0, 60)
+  }
+
+  if radius.is_finite() { expect turns_over_at(lens, radius * 1.001, 2000) }
+}
+
+// The plain version: it counts how often a ray from the point crosses the outline.
+fn is_inside(outline: [Point], point: Point) -> Bool {
+  var crossings = 0
+  for i, a in outline {
+    b = outline[(i + 1) % outline.size]
+    if (a.y > point.y) == (b.y > point.y) { continue }
+    if a.x + (point.y - a.y) / (b.y - a.y) * (b.x - a.x) > point.x { crossings += 1 }
+  }
+
+  crossings % 2 == 1
+}
+
+test "one coefficient alone folds where the formula says" {
+  expect radius_of(Calibration { ..unit_camera, k1: -1.0 / 12.0 }).is_near(2.0, 1e-14)
+  expect radius_of(Calibration { ..unit_camera, k2: -1.0 / 80.0 }).is_near(2.0, 1e-14)
+  expect radius_of(Calibration { ..unit_camera, k3: -1.0 / 448.0 }).is_near(2.0, 1e-14)
+  expect radius_of(Calibration { ..unit_camera, p1: 1.0 / 12.0 }).is_near(2.0, 1e-14)
+  expect radius_of(Calibration { ..unit_camera, p2: -1.0 / 12.0 }).is_near(2.0, 1e-14)
+}
+
+test "a pinhole, a pincushion and a barrel that levels off never fold" {
+  expect find(unit_camera) is none
+  expect find(Calibration { ..unit_camera, k1: 0.2, p1: 0.001 }) is none
+  expect find(Calibration { ..unit_camera, k1: -0.3, k2: 0.1 }) is none
+}
+
+test "a fold counts even if the model recovers just after it" {
+  // The radial slope is (1 - r²)² - r⁴ / 10¹⁰, which is negative only within 1e-5 of r = 1.
+  lens = Calibration { ..unit_camera, k1: -2.0 / 3.0, k2: (1.0 - 1e-10) / 5.0 }
+  expect radius_of(lens).is_near(0.999995, 1e-9)
+}
+
+test "a fold that starts off the tangential line is found" {
+  expect folds_opposite_q(off_axis_lens).all(radius => radius > radius_of(off_axis_lens) * 1.01)
+  expect_radius_matches_scan(off_axis_lens)
+}
+
+test "the radius is where a scan first finds the model turned over" (seed: Int, skew: Skew) {
+  var rng = random.new(seed)
+  expect_radius_matches_scan(random_lens(edit rng, skew))
+}
+
+test "a fold encloses what's inside its distorted circle" (seed: Int, skew: Skew) {
+  var rng = random.new(seed)
+  lens = random_lens(edit rng, skew)
+  fold = find(lens) else return
+  outline = circle(fold.radius, 600).map(point => lens.distort(point))
+  for edge in circle(fold.radius, 7).map(point => lens.distort(point)) {
+    for scale in [0.0, 0.5, 0.999, 1.001, 3.0] {
+      expect fold.encloses(edge * scale) == is_inside(outline, edge * scale)
+    }
+  }
+}
+
+test "a fold that's too far out to square still encloses the image" {
+  fold = find(Calibration { ..unit_camera, p1: 1e-200 }) else panic("it has a fold")
+  expect fold.encloses(Point { x: 1.0, y: -1.0 })
+}
