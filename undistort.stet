@@ -3,7 +3,111 @@
 pub module
 
 import ./calibration
+import ./fold { Fold }
+import ./newton
 import ./point
 
 pub type Calibration = calibration.Calibration
 pub type Point = point.Point
+
+// In pixels.
+pub const default_tolerance = 1e-6
+
+// Finding the fold multiplies coefficients together, which mustn't overflow.
+const max_coefficient = 1e100
+
+// An ideal point is a pixel of a camera with the same focal lengths and principal point, and no
+// distortion. It may lie outside the image.
+pub type Outcome = ideal(Point) | refused(Refusal)
+
+pub type Refusal = outside_image | beyond_fold | no_convergence
+
+Refusal is Shown {
+  fn text(self) -> Text {
+    match self {
+      :outside_image => "the pixel is outside the image"
+      :beyond_fold => "the pixel is beyond the radius where the lens model folds back"
+      :no_convergence => "no point was found that lands within the tolerance"
+    }
+  }
+}
+
+pub type SetupError =
+  | bad_focal_length
+  | bad_principal_point
+  | bad_coefficient
+  | bad_image_size
+  | bad_tolerance
+
+SetupError is Shown {
+  fn text(self) -> Text {
+    match self {
+      :bad_focal_length => "fx and fy must be finite and above 0"
+      :bad_principal_point => "cx and cy must be finite"
+      :bad_coefficient => "k1, k2, k3, p1 and p2 must be within {max_coefficient} of 0"
+      :bad_image_size => "the image's width and height must be at least 1"
+      :bad_tolerance => "the tolerance must be finite and above 0"
+    }
+  }
+}
+
+pub type Inverter {
+  pub readonly calibration: Calibration,
+  pub readonly width: Int,
+  pub readonly height: Int,
+  pub readonly tolerance: F64,
+  fold: Fold?,
+}
+
+// The image runs from (0, 0) to (width, height), edges included. The tolerance is how far, in
+// pixels, an answer may land from its pixel when it's distorted again.
+pub fn Inverter.new(
+  calibration: Calibration,
+  width: Int,
+  height: Int,
+  tolerance: F64 = default_tolerance,
+) -> Inverter fails SetupError {
+  Calibration { fx, fy, cx, cy, k1, k2, p1, p2, k3 } = calibration
+  if not (is_positive(fx) and is_positive(fy)) { fail :bad_focal_length }
+  if not (cx.is_finite() and cy.is_finite()) { fail :bad_principal_point }
+  if not [k1, k2, p1, p2, k3].all(k => k.abs() <= max_coefficient) { fail :bad_coefficient }
+  if width < 1 or height < 1 { fail :bad_image_size }
+  if not is_positive(tolerance) { fail :bad_tolerance }
+
+  Inverter { calibration, width, height, tolerance, fold: fold.find(calibration) }
+}
+
+fn is_positive(x: F64) -> Bool { x > 0.0 and x.is_finite() }
+
+// Returns how far from the optical axis the model stays one-to-one, in normalized ideal
+// coordinates. It's infinite if the model never folds.
+pub fn Inverter.fold_radius(self) -> F64 { @fold?.radius else F64.infinity() }
+
+// Returns the ideal point that the camera sees at this pixel, or the reason that there's none.
+pub fn Inverter.undistort(self, pixel: Point) -> Outcome {
+  if not @is_in_image(pixel) { return :refused(:outside_image) }
+  if @is_beyond_fold(pixel) { return :refused(:beyond_fold) }
+
+  ideal = @solve_from(Point { x: 0.0, y: 0.0 }, pixel) else return :refused(:no_convergence)
+  :ideal(ideal)
+}
+
+// This is false for a NaN.
+fn Inverter.is_in_image(self, pixel: Point) -> Bool {
+  0.0 <= pixel.x <= F64(@width) and 0.0 <= pixel.y <= F64(@height)
+}
+
+fn Inverter.is_beyond_fold(self, pixel: Point) -> Bool {
+  @fold is some(circle) and not circle.encloses(@calibration.normalize(pixel))
+}
+
+// Runs Newton's method from a normalized point, and checks its answer just as a caller would.
+fn Inverter.solve_from(self, start: Point, pixel: Point) -> Point? {
+  // Aiming at half of the tolerance leaves room for rounding on the way back to pixels.
+  aim = @tolerance / 2.0 / max(@calibration.fx, @calibration.fy)
+  found = newton.solve(@calibration, @calibration.normalize(pixel), start, @fold_radius(), aim)
+  ideal = @calibration.to_pixel(found)
+  lands_on_pixel = (@calibration.distort(ideal) - pixel).length() <= @tolerance
+  is_inside_fold = @calibration.normalize(ideal).length() <= @fold_radius()
+  if lands_on_pixel and is_inside_fold { ideal } else { none }
+}

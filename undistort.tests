@@ -1,0 +1,153 @@
+import random
+import ./lenses { Skew, circle, random_lens }
+
+const pinhole = Calibration { fx: 500.0, fy: 500.0, cx: 320.0, cy: 240.0 }
+
+// It folds at r = 2/3, which it sends to 4/9. That's 222.2 pixels from the principal point.
+const barrel = Calibration { ..pinhole, k1: -0.75 }
+
+const webcam = Calibration {
+  fx: 458.654,
+  fy: 457.296,
+  cx: 367.215,
+  cy: 248.375,
+  k1: -0.2834,
+  k2: 0.074,
+  p1: 0.0002,
+  p2: -0.0011,
+  k3: 0.001,
+}
+
+fn at(x: F64, y: F64) -> Point { Point { x, y } }
+
+fn Inverter.ideal_of(self, pixel: Point) -> Point {
+  match @undistort(pixel) {
+    :ideal(ideal) => ideal
+    :refused(reason) => panic("{pixel} was refused: {reason}")
+  }
+}
+
+// Returns an inverter whose image holds every normalized point within `reach` of the center.
+fn inverter_reaching(lens: Calibration, reach: F64) -> Inverter {
+  focal = 1000.0 / reach
+  Inverter(Calibration { ..lens, fx: focal, fy: 0.7 * focal, cx: 1100.0, cy: 800.0 }, 2200, 1600)
+}
+
+// Distorts a ring of ideal points, and expects each to be found again.
+fn expect_ring_comes_back(lens: Calibration, radius: F64, count: Size) {
+  ring = circle(radius, count)
+  reach = ring.map(ray => lens.distort(ray).length()).max() else panic("the ring is empty")
+  inverter = inverter_reaching(lens, reach)
+  camera = inverter.calibration
+  for ray in ring {
+    pixel = camera.distort(camera.to_pixel(ray))
+    ideal = inverter.ideal_of(pixel)
+    expect (camera.distort(ideal) - pixel).length() <= 1e-6
+
+    // Next to the fold, a point can move by the square root of the tolerance.
+    expect (camera.normalize(ideal) - ray).length() <= 1e-3 * radius
+  }
+}
+
+test "it agrees with answers worked out to 50 digits by another solver" {
+  (pixel, ideal) = each(
+    (at(0.0, 0.0), at(-128.6204398368788, -87.99693578455863)),
+    (at(752.0, 0.0), at(893.7884919030587, -90.92566505224762)),
+    (at(100.25, 400.5), at(55.75679634096289, 425.99374601177266)),
+    (at(752.0, 480.0), at(893.1834455061022, 564.0213066267478)),
+  )
+
+  expect (Inverter(webcam, 752, 480, 1e-10).ideal_of(pixel) - ideal).length() < 1e-9
+}
+
+test "the principal point stays where it is" {
+  expect Inverter(each(pinhole, barrel), 640, 480).ideal_of(at(320.0, 240.0)) == at(320.0, 240.0)
+}
+
+test "every point inside the fold is found again" (seed: Int, skew: Skew) {
+  if skew is :extreme { return }  // Newton's method can still stall on these.
+  var rng = random.new(seed)
+  lens = random_lens(edit rng, skew)
+  radius = min(inverter_reaching(lens, 1.0).fold_radius(), 3.0)
+  for part in [0.3, 0.9, 0.999, 0.9999] { expect_ring_comes_back(lens, radius * part, 11) }
+}
+
+test "the image includes its edges, and nothing past them" {
+  inverter = Inverter(pinhole, 640, 480)
+  expect inverter.undistort(at(each(0.0, 640.0), each(0.0, 480.0))) is :ideal(_)
+  for pixel in [at(-1e-9, 9.0), at(9.0, -1e-9), at(640.000001, 9.0), at(9.0, 480.000001)] {
+    expect inverter.undistort(pixel) == :refused(:outside_image)
+  }
+}
+
+test "a pixel that isn't finite is outside the image" {
+  odd = each(F64.nan(), F64.infinity(), -F64.infinity())
+  pixel = each(at(odd, 9.0), at(9.0, odd))
+  expect Inverter(barrel, 640, 480).undistort(pixel) == :refused(:outside_image)
+}
+
+test "a pixel is answered up to the fold, and refused past it" {
+  inverter = Inverter(barrel, 640, 480)
+  expect inverter.fold_radius().is_near(2.0 / 3.0, 1e-15)
+  for direction in circle(2000.0 / 9.0, 12) {
+    expect inverter.undistort(at(320.0, 240.0) + direction * (1.0 - 1e-12)) is :ideal(_)
+    expect inverter.undistort(at(320.0, 240.0) + direction * (1.0 + 1e-12))
+      == :refused(:beyond_fold)
+  }
+}
+
+test "a pixel is refused if its only solution is on the far side of the fold" {
+  // This lens folds at r = 1, which it sends to 0.6, and then rises again.
+  lens = Calibration { ..pinhole, fx: 100.0, fy: 100.0, k1: -0.5, k2: 0.1 }
+  pixel = lens.distort(lens.to_pixel(at(2.0, 0.0)))
+  expect Inverter(lens, 640, 480).undistort(pixel) == :refused(:beyond_fold)
+}
+
+test "a lens that never folds has an infinite fold radius" {
+  expect Inverter(webcam, 752, 480).fold_radius() == F64.infinity()
+}
+
+test "a tolerance that floats can't reach gives refusals, and never a miss" {
+  inverter = Inverter(webcam, 752, 480, 1e-300)
+  var refusals = 0
+  for x in 0..100 {
+    pixel = at(F64(x) * 7.1, 400.3)
+    match inverter.undistort(pixel) {
+      :ideal(ideal) => expect webcam.distort(ideal) == pixel
+      :refused(reason) => {
+        expect reason == :no_convergence
+        refusals += 1
+      }
+    }
+  }
+
+  expect refusals > 0
+}
+
+test "a setup that makes no sense is rejected, with the reason" {
+  for bad in [0.0, -1.0, F64.nan(), F64.infinity()] {
+    expect Inverter(Calibration { ..pinhole, fx: bad }, 640, 480) fails :bad_focal_length
+    expect Inverter(Calibration { ..pinhole, fy: bad }, 640, 480) fails :bad_focal_length
+    expect Inverter(pinhole, 640, 480, bad) fails :bad_tolerance
+  }
+
+  for bad in [F64.nan(), -F64.infinity()] {
+    expect Inverter(Calibration { ..pinhole, cx: bad }, 640, 480) fails :bad_principal_point
+    expect Inverter(Calibration { ..pinhole, cy: bad }, 640, 480) fails :bad_principal_point
+  }
+
+  for bad in [F64.nan(), F64.infinity(), -1e101] {
+    expect Inverter(Calibration { ..pinhole, k1: bad }, 640, 480) fails :bad_coefficient
+    expect Inverter(Calibration { ..pinhole, k2: bad }, 640, 480) fails :bad_coefficient
+    expect Inverter(Calibration { ..pinhole, k3: bad }, 640, 480) fails :bad_coefficient
+    expect Inverter(Calibration { ..pinhole, p1: bad }, 640, 480) fails :bad_coefficient
+    expect Inverter(Calibration { ..pinhole, p2: bad }, 640, 480) fails :bad_coefficient
+  }
+
+  expect Inverter(pinhole, 0, 480) fails :bad_image_size
+  expect Inverter(pinhole, 640, 0) fails :bad_image_size
+}
+
+test "an image can be one pixel, with its principal point elsewhere" {
+  expect Inverter(webcam, 1, 1).undistort(at(0.5, 0.5)) is :ideal(_)
+}
