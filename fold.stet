@@ -14,32 +14,52 @@
 //
 // a parabola in c, which is lowest either at c = -1 or at its vertex, c = -(A + 3 R) / (16 t).
 
+import ./bisection
 import ./calibration { Calibration }
 import ./point { Point }
 import ./polynomial
 
-// The largest circle about the center inside which the model is one-to-one.
-pub type Fold {
+// A circle about the center, inside which the model is one-to-one.
+pub type Circle {
   pub readonly radius: F64,
   radial_factor: F64,  // R on the circle
   drift: Point,        // r q on the circle
 }
 
-// Returns none if the model never folds.
-pub fn find(lens: Calibration) -> Fold? {
+// Returns the largest such circle, or none if the model never folds.
+pub fn find(lens: Calibration) -> Circle? {
   radius = try (folds_opposite_q(lens) + folds_at_vertex(lens)).min()
-  Fold { radius, radial_factor: radial_factor(lens, radius), drift: tangential(lens) * radius }
+  circle_at(lens, radius)
 }
 
 // Whether a point inside the circle distorts to this one.
 //
 // The model sends the circle's point in direction e to r² q + e (r R + 2 r² q·e). So seen from
-// r² q, the distorted circle is at a known distance in every direction. Both sides of the
-// comparison are divided by r, since r² can overflow for a lens with almost no distortion.
-pub fn Fold.encloses(self, distorted: Point) -> Bool {
-  offset = distorted / @radius - @drift
+// r² q, the distorted circle is at a known distance in every direction.
+pub fn Circle.encloses(self, distorted: Point) -> Bool {
+  offset = @offset_of(distorted)
   distance = offset.length()
   distance == 0.0 or distance <= @radial_factor + 2.0 * @drift.dot(offset / distance)
+}
+
+// Finds the ideal point for a distorted one that the circle encloses, by shrinking the circle until
+// it passes through the point. That's far slower than Newton's method, but can't get stuck.
+pub fn Circle.locate(self, lens: Calibration, distorted: Point) -> Point {
+  radius = bisection.last_where(0.0, @radius, r => not circle_at(lens, r).encloses(distorted))
+  direction = circle_at(lens, radius).offset_of(distorted)
+  direction * (radius / direction.length())
+}
+
+// Returns a distorted point as seen from r² q. It's divided by r, since r² can overflow for a lens
+// with almost no distortion.
+fn Circle.offset_of(self, distorted: Point) -> Point { distorted / @radius - @drift }
+
+fn circle_at(lens: Calibration, radius: F64) -> Circle {
+  Circle {
+    radius,
+    radial_factor: polynomial.evaluate([1.0, 0.0, lens.k1, 0.0, lens.k2, 0.0, lens.k3], radius),
+    drift: tangential(lens) * radius,
+  }
 }
 
 // At c = -1 the determinant is (A - 6 t) (R - 2 t). The second factor is the mean of A - 4 t from
@@ -66,10 +86,6 @@ fn folds_at_vertex(lens: Calibration) -> List<F64> {
 fn is_vertex_a_cosine(lens: Calibration, radius: F64) -> Bool {
   a_plus_3r = [4.0, 0.0, 6.0 * lens.k1, 0.0, 8.0 * lens.k2, 0.0, 10.0 * lens.k3]
   polynomial.evaluate(a_plus_3r, radius).abs() < 16.0 * radius * tangential(lens).length()
-}
-
-fn radial_factor(lens: Calibration, radius: F64) -> F64 {
-  polynomial.evaluate([1.0, 0.0, lens.k1, 0.0, lens.k2, 0.0, lens.k3], radius)
 }
 
 fn tangential(lens: Calibration) -> Point { Point { x: lens.p2, y: lens.p1 } }

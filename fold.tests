@@ -77,6 +77,15 @@ test "a fold encloses what's inside its distorted circle" (seed: Int, skew: Skew
   }
 }
 
+test "shrinking the circle locates an ideal point" (seed: Int, skew: Skew) {
+  var rng = random.new(seed)
+  lens = random_lens(edit rng, skew)
+  fold = find(lens) else return
+  for ideal in circle(fold.radius * 0.9, 5) {
+    expect (fold.locate(lens, lens.distort(ideal)) - ideal).length() < 1e-9 * fold.radius
+  }
+}
+
 test "a fold that's too far out to square still encloses the image" {
   fold = find(Calibration { ..unit_camera, p1: 1e-200 }) else panic("it has a fold")
   expect fold.encloses(Point { x: 1.0, y: -1.0 })

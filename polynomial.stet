@@ -1,5 +1,7 @@
 // Polynomials in one variable, as slices of coefficients with the constant term first.
 
+import ./bisection
+
 pub fn evaluate(coefficients: [F64], x: F64) -> F64 {
   var value = 0.0
   for coefficient in reverse coefficients { value = value * x + coefficient }
@@ -36,31 +38,16 @@ pub fn sign_changes(coefficients: [F64]) -> List<F64> {
 fn sign_changes_between(coefficients: [F64], turning_points: [F64]) -> List<F64> {
   var changes = List<F64>(), low = 0.0
   for high in turning_points + [F64.max_value()] {
-    if is_negative_at(coefficients, low) != is_negative_at(coefficients, high) {
-      changes.push(bisect(coefficients, low, high))
+    was_negative = is_negative_at(coefficients, low)
+    if is_negative_at(coefficients, high) != was_negative {
+      change = bisection.last_where(low, high, x => is_negative_at(coefficients, x) == was_negative)
+      changes.push(change)
     }
 
     low = high
   }
 
   changes
-}
-
-// Returns the last float before the sign changes. Halving the count of floats that are left, and
-// not the distance, takes at most 64 steps at any scale.
-fn bisect(coefficients: [F64], low: F64, high: F64) -> F64 {
-  starts_negative = is_negative_at(coefficients, low)
-  var before = low.ordered_bits(), after = high.ordered_bits()
-  while before < after and after - before > 1 {
-    middle = before + (after - before) / 2
-    if is_negative_at(coefficients, F64.from_ordered_bits(middle)) == starts_negative {
-      before = middle
-    } else {
-      after = middle
-    }
-  }
-
-  F64.from_ordered_bits(before)
 }
 
 fn is_negative_at(coefficients: [F64], x: F64) -> Bool { evaluate(coefficients, x) < 0.0 }

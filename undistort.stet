@@ -3,7 +3,7 @@
 pub module
 
 import ./calibration
-import ./fold { Fold }
+import ./fold { Circle }
 import ./newton
 import ./point
 
@@ -56,7 +56,7 @@ pub type Inverter {
   pub readonly width: Int,
   pub readonly height: Int,
   pub readonly tolerance: F64,
-  fold: Fold?,
+  fold: Circle?,
 }
 
 // The image runs from (0, 0) to (width, height), edges included. The tolerance is how far, in
@@ -88,7 +88,7 @@ pub fn Inverter.undistort(self, pixel: Point) -> Outcome {
   if not @is_in_image(pixel) { return :refused(:outside_image) }
   if @is_beyond_fold(pixel) { return :refused(:beyond_fold) }
 
-  ideal = @solve_from(Point { x: 0.0, y: 0.0 }, pixel) else return :refused(:no_convergence)
+  ideal = @solve(pixel) else return :refused(:no_convergence)
   :ideal(ideal)
 }
 
@@ -99,6 +99,15 @@ fn Inverter.is_in_image(self, pixel: Point) -> Bool {
 
 fn Inverter.is_beyond_fold(self, pixel: Point) -> Bool {
   @fold is some(circle) and not circle.encloses(@calibration.normalize(pixel))
+}
+
+fn Inverter.solve(self, pixel: Point) -> Point? {
+  if @solve_from(Point { x: 0.0, y: 0.0 }, pixel) is some(ideal) { return ideal }
+
+  // Very strong tangential terms can dent the distorted fold circle, so that the way from the
+  // center runs into it. Then Newton's method needs a start that's already past the dent.
+  circle = try @fold
+  @solve_from(circle.locate(@calibration, @calibration.normalize(pixel)), pixel)
 }
 
 // Runs Newton's method from a normalized point, and checks its answer just as a caller would.

@@ -1,5 +1,5 @@
 import random
-import ./lenses { Skew, circle, random_lens }
+import ./lenses { Skew, circle, off_axis_lens, random_lens, unit_camera }
 
 const pinhole = Calibration { fx: 500.0, fy: 500.0, cx: 320.0, cy: 240.0 }
 
@@ -65,11 +65,16 @@ test "the principal point stays where it is" {
 }
 
 test "every point inside the fold is found again" (seed: Int, skew: Skew) {
-  if skew is :extreme { return }  // Newton's method can still stall on these.
   var rng = random.new(seed)
   lens = random_lens(edit rng, skew)
   radius = min(inverter_reaching(lens, 1.0).fold_radius(), 3.0)
   for part in [0.3, 0.9, 0.999, 0.9999] { expect_ring_comes_back(lens, radius * part, 11) }
+}
+
+test "a point is found even where the way from the center runs into the fold" {
+  lens = each(off_axis_lens, Calibration { ..unit_camera, k1: 3.51, k2: -1.65, k3: 0.364, p2: 1.0 })
+  radius = inverter_reaching(lens, 1.0).fold_radius()
+  expect_ring_comes_back(lens, radius * each(0.99, 0.9999), 500)
 }
 
 test "the image includes its edges, and nothing past them" {
