@@ -92,6 +92,11 @@ pub fn Inverter.undistort(self, pixel: Point) -> Outcome {
   :ideal(ideal)
 }
 
+// Returns one outcome for each pixel, in the same order.
+pub fn Inverter.undistort_all(self, pixels: [Point]) -> List<Outcome> {
+  pixels.map(pixel => @undistort(pixel))
+}
+
 // This is false for a NaN.
 fn Inverter.is_in_image(self, pixel: Point) -> Bool {
   0.0 <= pixel.x <= F64(@width) and 0.0 <= pixel.y <= F64(@height)

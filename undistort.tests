@@ -156,3 +156,14 @@ test "a setup that makes no sense is rejected, with the reason" {
 test "an image can be one pixel, with its principal point elsewhere" {
   expect Inverter(webcam, 1, 1).undistort(at(0.5, 0.5)) is :ideal(_)
 }
+
+test "a batch keeps each refusal in its pixel's place" {
+  inverter = Inverter(barrel, 640, 480)
+  pixels = [at(0.0, 0.0), at(400.0, 200.0), at(F64.nan(), 5.0), at(320.0, 240.0), at(400.0, 200.0)]
+  moved = inverter.undistort(at(400.0, 200.0))
+  expect moved is :ideal(_)
+  expect inverter.undistort_all(pixels)
+    == [:refused(:beyond_fold), moved, :refused(:outside_image), :ideal(at(320.0, 240.0)), moved]
+
+  expect inverter.undistort_all([]) == []
+}
