@@ -56,6 +56,9 @@ pub type Inverter {
   pub readonly width: Int,
   pub readonly height: Int,
   pub readonly tolerance: F64,
+  // Whether a corner of the image is beyond the fold. The inverter still answers for the pixels
+  // that aren't, but the calibration can't be trusted near the edges.
+  pub readonly folds_before_corners: Bool,
   fold: Circle?,
 }
 
@@ -74,10 +77,22 @@ pub fn Inverter.new(
   if width < 1 or height < 1 { fail :bad_image_size }
   if not is_positive(tolerance) { fail :bad_tolerance }
 
-  Inverter { calibration, width, height, tolerance, fold: fold.find(calibration) }
+  circle = fold.find(calibration)
+  folds_before_corners =
+    corners(width, height).any(corner => is_beyond(circle, calibration, corner))
+  Inverter { calibration, width, height, tolerance, folds_before_corners, fold: circle }
 }
 
 fn is_positive(x: F64) -> Bool { x > 0.0 and x.is_finite() }
+
+fn corners(width: Int, height: Int) -> [Point; 4] {
+  (x, y) = (F64(width), F64(height))
+  [Point { x: 0.0, y: 0.0 }, Point { x, y: 0.0 }, Point { x: 0.0, y }, Point { x, y }]
+}
+
+fn is_beyond(fold_circle: Circle?, calibration: Calibration, pixel: Point) -> Bool {
+  fold_circle is some(circle) and not circle.encloses(calibration.normalize(pixel))
+}
 
 // Returns how far from the optical axis the model stays one-to-one, in normalized ideal
 // coordinates. It's infinite if the model never folds.
@@ -86,7 +101,7 @@ pub fn Inverter.fold_radius(self) -> F64 { @fold?.radius else F64.infinity() }
 // Returns the ideal point that the camera sees at this pixel, or the reason that there's none.
 pub fn Inverter.undistort(self, pixel: Point) -> Outcome {
   if not @is_in_image(pixel) { return :refused(:outside_image) }
-  if @is_beyond_fold(pixel) { return :refused(:beyond_fold) }
+  if is_beyond(@fold, @calibration, pixel) { return :refused(:beyond_fold) }
 
   ideal = @solve(pixel) else return :refused(:no_convergence)
   :ideal(ideal)
@@ -100,10 +115,6 @@ pub fn Inverter.undistort_all(self, pixels: [Point]) -> List<Outcome> {
 // This is false for a NaN.
 fn Inverter.is_in_image(self, pixel: Point) -> Bool {
   0.0 <= pixel.x <= F64(@width) and 0.0 <= pixel.y <= F64(@height)
-}
-
-fn Inverter.is_beyond_fold(self, pixel: Point) -> Bool {
-  @fold is some(circle) and not circle.encloses(@calibration.normalize(pixel))
 }
 
 fn Inverter.solve(self, pixel: Point) -> Point? {

@@ -167,3 +167,40 @@ test "a batch keeps each refusal in its pixel's place" {
 
   expect inverter.undistort_all([]) == []
 }
+
+test "a lens is flagged just when its fold comes before the corners" {
+  // The corners are 0.8 focal lengths out, which is where the fold lands if k1 is -25/108.
+  expect Inverter(Calibration { ..pinhole, k1: -0.23149 }, 640, 480).folds_before_corners
+  expect not Inverter(Calibration { ..pinhole, k1: -0.23148 }, 640, 480).folds_before_corners
+  expect not Inverter(webcam, 752, 480).folds_before_corners
+}
+
+test "any one corner beyond the fold raises the flag" {
+  // Only the farthest corner is over 222.2 pixels from the principal point.
+  lens = Calibration { ..barrel, cx: each(30.0, 170.0), cy: each(30.0, 170.0) }
+  expect Inverter(lens, 200, 200).folds_before_corners
+  expect not Inverter(Calibration { ..lens, cx: 100.0 }, 200, 200).folds_before_corners
+}
+
+test "tangential terms can bring the fold inside the corners" {
+  lens = Calibration { ..pinhole, k1: -0.22 }
+  expect not Inverter(lens, 640, 480).folds_before_corners
+  expect Inverter(Calibration { ..lens, p1: each(0.01, -0.01) }, 640, 480).folds_before_corners
+}
+
+test "an image is flagged just when some of it is refused" (seed: Int, skew: Skew) {
+  var rng = random.new(seed)
+  lens = random_lens(edit rng, skew)
+  inverter = inverter_reaching(lens, rng.float() + 0.01)
+  var is_any_refused = false
+  for column in 0..=10 {
+    for row in 0..=10 {
+      if inverter.undistort(at(F64(column) * 220.0, F64(row) * 160.0)) is :refused(reason) {
+        expect reason == :beyond_fold
+        is_any_refused = true
+      }
+    }
+  }
+
+  expect inverter.folds_before_corners == is_any_refused
+}
