@@ -2,6 +2,8 @@
 
 pub module
 
+must not panic
+
 import ./calibration
 import ./fold { Circle }
 import ./newton
@@ -70,6 +72,18 @@ pub fn Inverter.new(
   height: Int,
   tolerance: F64 = default_tolerance,
 ) -> Inverter fails SetupError {
+  claim terminates
+  claim if succeeds {
+    identical(result.calibration, calibration)
+      and (result.width, result.height) == (width, height)
+      and identical(result.tolerance, tolerance)
+  }
+
+  claim if succeeds {
+    result.folds_before_corners
+      == any corner in corners(width, height) { result.undistort(corner) is :refused(:beyond_fold) }
+  }
+
   Calibration { fx, fy, cx, cy, k1, k2, p1, p2, k3 } = calibration
   if not (is_positive(fx) and is_positive(fy)) { fail :bad_focal_length }
   if not (cx.is_finite() and cy.is_finite()) { fail :bad_principal_point }
@@ -100,6 +114,18 @@ pub fn Inverter.fold_radius(self) -> F64 { @fold?.radius else F64.infinity() }
 
 // Returns the ideal point that the camera sees at this pixel, or the reason that there's none.
 pub fn Inverter.undistort(self, pixel: Point) -> Outcome {
+  spec in_image =
+    pixel.x >= 0.0 and pixel.x <= F64(@width) and pixel.y >= 0.0 and pixel.y <= F64(@height)
+  spec past_fold = @fold is some(circle) and not circle.encloses(@calibration.normalize(pixel))
+
+  claim terminates
+  claim (result is :refused(:outside_image)) == not in_image
+  claim (result is :refused(:beyond_fold)) == (in_image and past_fold)
+  claim if result is :ideal(ideal) { (@calibration.distort(ideal) - pixel).length() <= @tolerance }
+
+  // Even if the test of the pixel were wrong, no answer would come from the far side of the fold.
+  claim if result is :ideal(ideal) { @calibration.normalize(ideal).length() <= @fold_radius() }
+
   if not @is_in_image(pixel) { return :refused(:outside_image) }
   if is_beyond(@fold, @calibration, pixel) { return :refused(:beyond_fold) }
 
@@ -109,6 +135,10 @@ pub fn Inverter.undistort(self, pixel: Point) -> Outcome {
 
 // Returns one outcome for each pixel, in the same order.
 pub fn Inverter.undistort_all(self, pixels: [Point]) -> List<Outcome> {
+  claim terminates
+  claim result.size == pixels.size
+  claim every i, pixel in pixels { identical(result[i], @undistort(pixel)) }
+
   pixels.map(pixel => @undistort(pixel))
 }
 

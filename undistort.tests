@@ -204,3 +204,22 @@ test "an image is flagged just when some of it is refused" (seed: Int, skew: Ske
 
   expect inverter.folds_before_corners == is_any_refused
 }
+
+test "any floats at all give a rejection, a refusal or a true answer" (
+  lens: Calibration,
+  pixel: Point,
+) {
+  camera = Calibration { ..lens, fx: lens.fx.abs(), fy: lens.fy.abs() }
+  inverter = Inverter(camera, 640, 480) catch _ { return }
+  expect inverter.fold_radius() > 0.0
+  if inverter.undistort(pixel) is :ideal(ideal) {
+    expect ideal.x.is_finite() and ideal.y.is_finite()
+    expect (camera.distort(ideal) - pixel).length() <= 1e-6
+  }
+}
+
+test "the center is answered at every extreme of the coefficients" {
+  extremes = [0.0, 1e-320, -1e-320, 1e100, -1e100]
+  lens = Calibration { ..pinhole, k1: each(extremes), k3: each(extremes), p1: each(extremes) }
+  expect Inverter(lens, 640, 480).ideal_of(at(320.0, 240.0)) == at(320.0, 240.0)
+}
