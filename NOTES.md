@@ -17,3 +17,12 @@
 5. If the lens folds back before a corner of the image, I'm told when I build the inverter.
 6. A pixel that's in the image and inside the fold gets its answer, unless floating point can't
    reach the tolerance.
+
+## Other rules
+- An inverter needs finite focal lengths above 0, a finite principal point, a width and a height of
+  at least 1, and a finite tolerance above 0. The principal point may be outside the image.
+- A coefficient beyond ±1e100 is rejected, since finding the fold could overflow.
+- The first fold counts, even if the model becomes one-to-one again farther out.
+- Tangential terms make the model fold sooner in some directions than in others. The fold radius is
+  the soonest, and it holds in every direction.
+- A pixel within rounding error of the fold may be answered or refused.
