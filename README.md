@@ -63,6 +63,7 @@ pixel (u, v):
 - A pixel in the image is refused as beyond the fold exactly when it fails the inverter's fold test.
 - The flag is set exactly when one of the corners would be refused as beyond the fold.
 - A batch has one outcome for each pixel, in order, and each is what a single call gives.
+- Building an inverter succeeds exactly when its numbers are in the ranges that NOTES.md gives.
 - No call panics, and building an inverter and undistorting always come to an end.
 
 **Only tested:**
@@ -70,4 +71,4 @@ pixel (u, v):
 - That the fold radius and the fold test are right, against formulas and brute-force scans of random
   lenses, and that the flag looks at the right four corners.
 - That every pixel inside the image and the fold gets an answer, on random lenses and a whole frame.
-- Which setups are rejected.
+- Which reason a rejected setup gives.

@@ -72,7 +72,17 @@ pub fn Inverter.new(
   height: Int,
   tolerance: F64 = default_tolerance,
 ) -> Inverter fails SetupError {
+  spec lens = calibration
+
   claim terminates
+  claim succeeds
+    == ((every x in [lens.fx, lens.fy, tolerance] { x.is_finite() and x > 0.0 })
+      and lens.cx.is_finite()
+      and lens.cy.is_finite()
+      and (every k in [lens.k1, lens.k2, lens.k3, lens.p1, lens.p2] { -1e100 <= k <= 1e100 })
+      and width > 0
+      and height > 0)
+
   claim if succeeds {
     identical(result.calibration, calibration)
       and (result.width, result.height) == (width, height)
