@@ -1,5 +1,5 @@
 import random
-import ./lenses { Skew, circle, off_axis_lens, random_lens, unit_camera }
+import ./lenses { Tangential, circle, off_axis_lens, random_lens, unit_camera }
 
 fn radius_of(lens: Calibration) -> F64 { find(lens)?.radius else F64.infinity() }
 
@@ -60,14 +60,17 @@ test "a fold that starts off the tangential line is found" {
   expect_radius_matches_scan(off_axis_lens)
 }
 
-test "the radius is where a scan first finds the model turned over" (seed: Int, skew: Skew) {
+test "the radius is where a scan first finds the model turned over" (
+  seed: Int,
+  strength: Tangential,
+) {
   var rng = random.new(seed)
-  expect_radius_matches_scan(random_lens(edit rng, skew))
+  expect_radius_matches_scan(random_lens(edit rng, strength))
 }
 
-test "a fold encloses what's inside its distorted circle" (seed: Int, skew: Skew) {
+test "a fold encloses what's inside its distorted circle" (seed: Int, strength: Tangential) {
   var rng = random.new(seed)
-  lens = random_lens(edit rng, skew)
+  lens = random_lens(edit rng, strength)
   fold = find(lens) else return
   outline = circle(fold.radius, 600).map(point => lens.distort(point))
   for edge in circle(fold.radius, 7).map(point => lens.distort(point)) {
@@ -77,9 +80,9 @@ test "a fold encloses what's inside its distorted circle" (seed: Int, skew: Skew
   }
 }
 
-test "shrinking the circle locates an ideal point" (seed: Int, skew: Skew) {
+test "shrinking the circle locates an ideal point" (seed: Int, strength: Tangential) {
   var rng = random.new(seed)
-  lens = random_lens(edit rng, skew)
+  lens = random_lens(edit rng, strength)
   fold = find(lens) else return
   for ideal in circle(fold.radius * 0.9, 5) {
     expect (fold.locate(lens, lens.distort(ideal)) - ideal).length() < 1e-9 * fold.radius

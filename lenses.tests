@@ -12,22 +12,22 @@ pub const unit_camera = Calibration { fx: 1.0, fy: 1.0, cx: 0.0, cy: 0.0 }
 pub const off_axis_lens = Calibration { ..unit_camera, k1: 3.41, k2: -1.57, k3: 0.38, p2: 1.0 }
 
 // How strong the tangential terms are. Real lenses have slight ones.
-pub table Skew | limit: F64 {
-  radial_only  | 0.0
-  slight       | 0.005
-  strong       | 0.1
-  extreme      | 1.0
+pub table Tangential | limit: F64 {
+  radial_only        | 0.0
+  slight             | 0.005
+  strong             | 0.1
+  extreme            | 1.0
 }
 
-// Returns a barrel, pincushion or wavy lens on the unit camera. About two in three of them fold.
-pub fn random_lens(edit rng: Rng, skew: Skew) -> Calibration {
+// Returns a barrel, pincushion or wavy lens on the unit camera.
+pub fn random_lens(edit rng: Rng, strength: Tangential) -> Calibration {
   Calibration {
     ..unit_camera,
     k1: within(edit rng, 1.0),
     k2: if rng.chance(0.8) { within(edit rng, 0.5) } else { 0.0 },
     k3: if rng.chance(0.6) { within(edit rng, 0.2) } else { 0.0 },
-    p1: within(edit rng, skew.limit),
-    p2: within(edit rng, skew.limit),
+    p1: within(edit rng, strength.limit),
+    p2: within(edit rng, strength.limit),
   }
 }
 

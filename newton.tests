@@ -1,11 +1,11 @@
 import random
-import ./lenses { Skew, circle, random_lens, unit_camera }
+import ./lenses { Tangential, circle, random_lens, unit_camera }
 
 const center = Point { x: 0.0, y: 0.0 }
 
-test "the Jacobian agrees with differences of the model" (seed: Int, skew: Skew) {
+test "the Jacobian agrees with differences of the model" (seed: Int, strength: Tangential) {
   var rng = random.new(seed)
-  lens = random_lens(edit rng, skew)
+  lens = random_lens(edit rng, strength)
   across = Point { x: 1e-6, y: 0.0 }
   down = Point { x: 0.0, y: 1e-6 }
   for point in circle(rng.float(), 5) {

@@ -1,5 +1,5 @@
 import random
-import ./lenses { Skew, circle, off_axis_lens, random_lens, unit_camera }
+import ./lenses { Tangential, circle, off_axis_lens, random_lens, unit_camera }
 
 const pinhole = Calibration { fx: 500.0, fy: 500.0, cx: 320.0, cy: 240.0 }
 
@@ -64,9 +64,9 @@ test "the principal point stays where it is" {
   expect Inverter(each(pinhole, barrel), 640, 480).ideal_of(at(320.0, 240.0)) == at(320.0, 240.0)
 }
 
-test "every point inside the fold is found again" (seed: Int, skew: Skew) {
+test "every point inside the fold is found again" (seed: Int, strength: Tangential) {
   var rng = random.new(seed)
-  lens = random_lens(edit rng, skew)
+  lens = random_lens(edit rng, strength)
   radius = min(inverter_reaching(lens, 1.0).fold_radius(), 3.0)
   for part in [0.3, 0.9, 0.999, 0.9999] { expect_ring_comes_back(lens, radius * part, 11) }
 }
@@ -188,9 +188,9 @@ test "tangential terms can bring the fold inside the corners" {
   expect Inverter(Calibration { ..lens, p1: each(0.01, -0.01) }, 640, 480).folds_before_corners
 }
 
-test "an image is flagged just when some of it is refused" (seed: Int, skew: Skew) {
+test "an image is flagged just when some of it is refused" (seed: Int, strength: Tangential) {
   var rng = random.new(seed)
-  lens = random_lens(edit rng, skew)
+  lens = random_lens(edit rng, strength)
   inverter = inverter_reaching(lens, rng.float() + 0.01)
   var is_any_refused = false
   for column in 0..=10 {
