@@ -64,6 +64,11 @@ test "the principal point stays where it is" {
   expect Inverter(each(pinhole, barrel), 640, 480).ideal_of(at(320.0, 240.0)) == at(320.0, 240.0)
 }
 
+test "the tolerance is a millionth of a pixel if it's left out" {
+  expect default_tolerance == 1e-6
+  expect Inverter(webcam, 752, 480).tolerance == 1e-6
+}
+
 test "every point inside the fold is found again" (seed: Int, strength: Tangential) {
   var rng = random.new(seed)
   lens = random_lens(edit rng, strength)
