@@ -72,14 +72,26 @@ fn folds_opposite_q(lens: Calibration) -> List<F64> {
 // At the vertex the determinant is ((A - R) (9 R - A) - 64 t²) / 16. The first factor and t² are
 // divided by r² here, to leave out the root at the center.
 fn folds_at_vertex(lens: Calibration) -> List<F64> {
-  q = tangential(lens).length()
+  // Products of tiny coefficients would vanish, so this counts radii in units of 2^unit.
+  unit = unit_exponent(lens)
+  q = tangential(lens).length().ldexp(unit)
+  (k1, k2, k3) = (lens.k1.ldexp(2 * unit), lens.k2.ldexp(4 * unit), lens.k3.ldexp(6 * unit))
   var determinant = polynomial.product(
-    [2.0 * lens.k1, 0.0, 4.0 * lens.k2, 0.0, 6.0 * lens.k3],
-    [8.0, 0.0, 6.0 * lens.k1, 0.0, 4.0 * lens.k2, 0.0, 2.0 * lens.k3],
+    [2.0 * k1, 0.0, 4.0 * k2, 0.0, 6.0 * k3],
+    [8.0, 0.0, 6.0 * k1, 0.0, 4.0 * k2, 0.0, 2.0 * k3],
   )
 
   determinant[0] -= 64.0 * q * q
-  polynomial.sign_changes(determinant).filter(radius => is_vertex_a_cosine(lens, radius))
+  radii = polynomial.sign_changes(determinant).map(radius => radius.ldexp(unit))
+  radii.filter(radius => is_vertex_a_cosine(lens, radius))
+}
+
+// Returns the power of two that's about the radius where the distortion first gets strong, or 0 if
+// that radius is under 1.
+fn unit_exponent(lens: Calibration) -> Int {
+  radial = max(lens.k1.abs(), max(lens.k2.abs().sqrt(), lens.k3.abs().cbrt())).sqrt()
+  (_, exponent) = max(radial, tangential(lens).length()).frexp()
+  max(-exponent, 0)
 }
 
 // A vertex outside -1 to 1 isn't any direction's cosine, so the determinant there means nothing.

@@ -1,5 +1,5 @@
 import random
-import ./lenses { Tangential, circle, off_axis_lens, random_lens, unit_camera }
+import ./lenses { Tangential, circle, off_axis_lens, random_lens, rescaled, unit_camera }
 
 fn radius_of(lens: Calibration) -> F64 { find(lens)?.radius else F64.infinity() }
 
@@ -58,6 +58,13 @@ test "a fold counts even if the model recovers just after it" {
 test "a fold that starts off the tangential line is found" {
   expect folds_opposite_q(off_axis_lens).all(radius => radius > radius_of(off_axis_lens) * 1.01)
   expect_radius_matches_scan(off_axis_lens)
+}
+
+test "a fold is found in the same place, however small the coefficients are" {
+  // From about 2^-90 down, the square of k3 is too small for a float.
+  exponent = each(50, -50, -90, -130, -160)
+  radius = radius_of(rescaled(off_axis_lens, exponent)).ldexp(exponent)
+  expect radius.is_near(radius_of(off_axis_lens), 1e-12)
 }
 
 test "the radius is where a scan first finds the model turned over" (

@@ -31,6 +31,21 @@ pub fn random_lens(edit rng: Rng, strength: Tangential) -> Calibration {
   }
 }
 
+// Returns the same lens, measured in normalized units that are 2^exponent times as long. It moves
+// each pixel just as before.
+pub fn rescaled(lens: Calibration, exponent: Int) -> Calibration {
+  Calibration {
+    ..lens,
+    fx: lens.fx.ldexp(exponent),
+    fy: lens.fy.ldexp(exponent),
+    k1: lens.k1.ldexp(2 * exponent),
+    k2: lens.k2.ldexp(4 * exponent),
+    k3: lens.k3.ldexp(6 * exponent),
+    p1: lens.p1.ldexp(exponent),
+    p2: lens.p2.ldexp(exponent),
+  }
+}
+
 fn within(edit rng: Rng, limit: F64) -> F64 { (2.0 * rng.float() - 1.0) * limit }
 
 // Returns points that are evenly spaced on a circle about the origin.
