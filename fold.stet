@@ -42,10 +42,11 @@ pub fn Circle.encloses(self, distorted: Point) -> Bool {
   distance == 0.0 or distance <= @radial_factor + 2.0 * @drift.dot(offset / distance)
 }
 
-// Finds the ideal point for a distorted one that the circle encloses, by shrinking the circle until
-// it passes through the point. That's far slower than Newton's method, but can't get stuck.
-pub fn Circle.locate(self, lens: Calibration, distorted: Point) -> Point {
-  radius = bisection.last_where(0.0, @radius, r => not circle_at(lens, r).encloses(distorted))
+// Finds the ideal point for a distorted one that's inside the fold, by shrinking a circle until it
+// passes through the point. That's far slower than Newton's method, but can't get stuck. The fold's
+// radius may be infinite.
+pub fn locate(lens: Calibration, fold_radius: F64, distorted: Point) -> Point {
+  radius = bisection.last_where(0.0, fold_radius, r => not circle_at(lens, r).encloses(distorted))
   direction = circle_at(lens, radius).offset_of(distorted)
   direction * (radius / direction.length())
 }

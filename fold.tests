@@ -90,9 +90,9 @@ test "a fold encloses what's inside its distorted circle" (seed: Int, strength: 
 test "shrinking the circle locates an ideal point" (seed: Int, strength: Tangential) {
   var rng = random.new(seed)
   lens = random_lens(edit rng, strength)
-  fold = find(lens) else return
-  for ideal in circle(fold.radius * 0.9, 5) {
-    expect (fold.locate(lens, lens.distort(ideal)) - ideal).length() < 1e-9 * fold.radius
+  radius = find(lens)?.radius else 3.0
+  for ideal in circle(radius * 0.9, 5) {
+    expect (locate(lens, radius_of(lens), lens.distort(ideal)) - ideal).length() < 1e-9 * radius
   }
 }
 

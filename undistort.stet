@@ -161,9 +161,9 @@ fn Inverter.solve(self, pixel: Point) -> Point? {
   if @solve_from(Point { x: 0.0, y: 0.0 }, pixel) is some(ideal) { return ideal }
 
   // Very strong tangential terms can dent the distorted fold circle, so that the way from the
-  // center runs into it. Then Newton's method needs a start that's already past the dent.
-  circle = try @fold
-  @solve_from(circle.locate(@calibration, @calibration.normalize(pixel)), pixel)
+  // center runs into it. Then Newton's method needs a start that's already past the dent. It also
+  // needs a close start if the focal lengths or the coefficients are of an extreme size.
+  @solve_from(fold.locate(@calibration, @fold_radius(), @calibration.normalize(pixel)), pixel)
 }
 
 // Runs Newton's method from a normalized point, and checks its answer just as a caller would.

@@ -82,6 +82,19 @@ test "a point is found even where the way from the center runs into the fold" {
   expect_ring_comes_back(lens, radius * each(0.99, 0.9999), 500)
 }
 
+test "a lens that never folds answers even where Newton's method can't start from the center" {
+  // The first one's miss is too small to square. For the others, the first step is over 2^100 times
+  // too long.
+  camera = each(
+    Calibration { ..pinhole, fx: 1e200, fy: 1e200 },
+    Calibration { ..unit_camera, k1: 1e100 },
+    Calibration { ..unit_camera, fx: 1e-100, fy: 1e-100, k1: 0.1 },
+  )
+
+  pixel = at(600.0, 400.0)
+  expect (camera.distort(Inverter(camera, 640, 480).ideal_of(pixel)) - pixel).length() <= 1e-6
+}
+
 test "the image includes its edges, and nothing past them" {
   inverter = Inverter(pinhole, 640, 480)
   expect inverter.undistort(at(each(0.0, 640.0), each(0.0, 480.0))) is :ideal(_)
