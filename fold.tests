@@ -1,5 +1,5 @@
 import random
-import ./lenses { Tangential, circle, off_axis_lens, random_lens, rescaled, unit_camera }
+import ./lenses { Tangential, circle, is_inside, off_axis_lens, random_lens, rescaled, unit_camera }
 
 fn radius_of(lens: Calibration) -> F64 { find(lens)?.radius else F64.infinity() }
 
@@ -21,18 +21,6 @@ fn expect_radius_matches_scan(lens: Calibration) {
   }
 
   if radius.is_finite() { expect turns_over_at(lens, radius * 1.001, 2000) }
-}
-
-// The plain version: it counts how often a ray from the point crosses the outline.
-fn is_inside(outline: [Point], point: Point) -> Bool {
-  var crossings = 0
-  for i, a in outline {
-    b = outline[(i + 1) % outline.size]
-    if (a.y > point.y) == (b.y > point.y) { continue }
-    if a.x + (point.y - a.y) / (b.y - a.y) * (b.x - a.x) > point.x { crossings += 1 }
-  }
-
-  crossings % 2 == 1
 }
 
 test "one coefficient alone folds where the formula says" {

@@ -1,5 +1,6 @@
 // Lenses and points for the other tests.
 
+import arrays
 import math { tau }
 import random { Rng }
 import ./calibration { Calibration }
@@ -31,6 +32,26 @@ pub fn random_lens(edit rng: Rng, strength: Tangential) -> Calibration {
   }
 }
 
+// Returns a lens on the unit camera whose coefficients are 0, or of any size from 1e-200 to 1e100.
+pub fn lens_of_any_strength(edit rng: Rng) -> Calibration {
+  signs = arrays.map([0; 5], _ => F64(rng.below(3) - 1))
+  [k1, k2, k3, p1, p2] = arrays.map(signs, sign => sign * at_any_scale(edit rng, 1e-200, 1e100))
+  Calibration { ..unit_camera, k1, k2, k3, p1, p2 }
+}
+
+// Puts a random lens on a camera for an image of this size. Its view may be wide or narrow, its
+// pixels far from square, and its principal point outside the image.
+pub fn random_camera(edit rng: Rng, strength: Tangential, size: Point) -> Calibration {
+  fx = max(size.x, size.y) * at_any_scale(edit rng, 0.05, 20.0)
+  Calibration {
+    ..random_lens(edit rng, strength),
+    fx,
+    fy: fx * at_any_scale(edit rng, 0.1, 10.0),
+    cx: size.x * (0.5 + within(edit rng, 1.0)),
+    cy: size.y * (0.5 + within(edit rng, 1.0)),
+  }
+}
+
 // Returns the same lens, measured in normalized units that are 2^exponent times as long. It moves
 // each pixel just as before.
 pub fn rescaled(lens: Calibration, exponent: Int) -> Calibration {
@@ -48,10 +69,27 @@ pub fn rescaled(lens: Calibration, exponent: Int) -> Calibration {
 
 fn within(edit rng: Rng, limit: F64) -> F64 { (2.0 * rng.float() - 1.0) * limit }
 
+// Returns a number from low to high, with each power of ten as likely as the next.
+pub fn at_any_scale(edit rng: Rng, low: F64, high: F64) -> F64 {
+  low * (high / low).pow(rng.float())
+}
+
 // Returns points that are evenly spaced on a circle about the origin.
 pub fn circle(radius: F64, count: Size) -> List<Point> {
   List.filled_by(count, i => {
     angle = tau * F64(i) / F64(count)
     Point { x: angle.cos(), y: angle.sin() } * radius
   })
+}
+
+// The plain version: it counts how often a ray from the point crosses the outline.
+pub fn is_inside(outline: [Point], point: Point) -> Bool {
+  var crossings = 0
+  for i, a in outline {
+    b = outline[(i + 1) % outline.size]
+    if (a.y > point.y) == (b.y > point.y) { continue }
+    if a.x + (point.y - a.y) / (b.y - a.y) * (b.x - a.x) > point.x { crossings += 1 }
+  }
+
+  crossings % 2 == 1
 }

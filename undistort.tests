@@ -1,5 +1,8 @@
-import random
-import ./lenses { Tangential, circle, off_axis_lens, random_lens, unit_camera }
+import random { Rng }
+import ./lenses {
+  Tangential, at_any_scale, circle, is_inside, lens_of_any_strength, off_axis_lens, random_camera,
+  random_lens, unit_camera,
+}
 
 const pinhole = Calibration { fx: 500.0, fy: 500.0, cx: 320.0, cy: 240.0 }
 
@@ -31,6 +34,36 @@ fn Inverter.ideal_of(self, pixel: Point) -> Point {
 fn inverter_reaching(lens: Calibration, reach: F64) -> Inverter {
   focal = 1000.0 / reach
   Inverter(Calibration { ..lens, fx: focal, fy: 0.7 * focal, cx: 1100.0, cy: 800.0 }, 2200, 1600)
+}
+
+// Returns an inverter for an image of up to 20,000 pixels a side, whose tolerance is anything from
+// 1e-12 of the longer side up to 100 pixels.
+fn random_inverter(edit rng: Rng, strength: Tangential) -> Inverter {
+  width = at_any_scale(edit rng, 1.0, 20_000.0).to_int_clamped()
+  height = at_any_scale(edit rng, 1.0, 20_000.0).to_int_clamped()
+  camera = random_camera(edit rng, strength, at(F64(width), F64(height)))
+  tolerance = at_any_scale(edit rng, 1e-12 * F64(max(width, height)), 100.0)
+  Inverter(camera, width, height, tolerance)
+}
+
+// Returns a random inverter whose image reaches a little past its fold on every side, or none if
+// its lens doesn't fold nearby.
+fn inverter_around_fold(edit rng: Rng, strength: Tangential) -> Inverter? {
+  Inverter { calibration: camera, width, height, tolerance, .. } =
+    random_inverter(edit rng, strength)
+  lens = Calibration { ..camera, fx: 1.0, fy: 1.0, cx: 0.0, cy: 0.0 }
+  radius = Inverter(lens, 1, 1).fold_radius()
+  if radius > 3.0 { return none }
+
+  reach = try circle(radius, 100).map(ray => lens.distort(ray).length()).max()
+  half = at(F64(width), F64(height)) / 2.0
+  focal = half / (1.1 * reach)
+  fitted = Calibration { ..lens, fx: focal.x, fy: focal.y, cx: half.x, cy: half.y }
+  Inverter(fitted, width, height, tolerance)
+}
+
+fn Inverter.expect_answer(self, pixel: Point) {
+  expect (@calibration.distort(@ideal_of(pixel)) - pixel).length() <= @tolerance
 }
 
 // Distorts a ring of ideal points, and expects each to be found again.
@@ -74,6 +107,55 @@ test "every point inside the fold is found again" (seed: Int, strength: Tangenti
   lens = random_lens(edit rng, strength)
   radius = min(inverter_reaching(lens, 1.0).fold_radius(), 3.0)
   for part in [0.3, 0.9, 0.999, 0.9999] { expect_ring_comes_back(lens, radius * part, 11) }
+}
+
+test "on any camera and at any tolerance, only the fold refuses a pixel of the image" (
+  seed: Int,
+  strength: Tangential,
+) {
+  var rng = random.new(seed)
+  inverter = random_inverter(edit rng, strength)
+  size = at(F64(inverter.width), F64(inverter.height))
+  for _ in 0..50 {
+    pixel = size * at(rng.float(), rng.float())
+    if inverter.undistort(pixel) != :refused(:beyond_fold) { inverter.expect_answer(pixel) }
+  }
+}
+
+test "on any camera and at any tolerance, the answers stop at the fold's outline" (
+  seed: Int,
+  strength: Tangential,
+) {
+  var rng = random.new(seed)
+  inverter = inverter_around_fold(edit rng, strength) else return
+  camera = inverter.calibration
+  principal = at(camera.cx, camera.cy)
+  outline = circle(inverter.fold_radius(), 1800).map(ray => camera.distort(camera.to_pixel(ray)))
+  for i in 0..outline.size by 199 {
+    for scale in [0.5, 0.999, 1.001, 1.05] {
+      pixel = principal + (outline[i] - principal) * scale
+      if is_inside(outline, pixel) {
+        inverter.expect_answer(pixel)
+      } else {
+        expect inverter.undistort(pixel) == :refused(:beyond_fold)
+      }
+    }
+  }
+}
+
+test "a pixel is answered whatever the sizes of the focal lengths and the coefficients" (
+  seed: Int,
+) {
+  var rng = random.new(seed)
+  lens = lens_of_any_strength(edit rng)
+
+  // The focal length is the one that puts this ray's pixel 100 from the principal point.
+  radius =
+    min(Inverter(lens, 1, 1).fold_radius() * rng.float(), at_any_scale(edit rng, 1e-250, 1e25))
+  ray = at(0.6, 0.8) * radius
+  focal = 100.0 / lens.distort(ray).length()
+  camera = Calibration { ..lens, fx: focal, fy: focal }
+  Inverter(camera, 100, 100).expect_answer(camera.distort(camera.to_pixel(ray)))
 }
 
 test "a point is found even where the way from the center runs into the fold" {
