@@ -43,7 +43,10 @@ the model is almost flat, so the ideal point is much less certain than that.
 |-|-|
 | `:outside_image` | The pixel isn't within (0, 0) to (width, height), edges included, or is NaN. |
 | `:beyond_fold` | The pixel is in the image, but no ideal point within the fold radius distorts to it. |
-| `:no_convergence` | No point was found within the tolerance, as when that's finer than floats can resolve (about 1e-12 pixels). |
+| `:no_convergence` | No point was found within the tolerance, as when that's finer than floats can resolve. |
+
+The finest tolerance grows with the image. An ordinary lens reaches 2e-15 of the image's width, which
+is 1e-12 pixels for a width of 500, and 8e-12 for 4,000.
 
 ## The model
 The coefficients are OpenCV's `k1, k2, p1, p2, k3`, and each is 0 if you leave it out. For an ideal

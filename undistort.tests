@@ -212,6 +212,26 @@ test "a lens that never folds has an infinite fold radius" {
   expect Inverter(webcam, 752, 480).fold_radius() == F64.infinity()
 }
 
+test "an ordinary lens reaches a tolerance of 2e-15 of the image's width, but not 1e-16" {
+  (width, height) = each((500, 375), (1920, 1080), (3840, 2160), (16_000, 9000))
+  zoom = F64(width) / 752.0
+  camera = Calibration {
+    ..webcam,
+    fx: webcam.fx * zoom,
+    fy: webcam.fy * zoom,
+    cx: 0.49 * F64(width),
+    cy: 0.52 * F64(height),
+    k1: each(webcam.k1, 0.3),
+  }
+
+  pixels = List.filled_by(41 * 41, i => at(F64(i % 41 * width), F64(i / 41 * height)) / 40.0)
+  fine = Inverter(camera, width, height, 2e-15 * F64(width))
+  for pixel in pixels { fine.expect_answer(pixel) }
+
+  too_fine = Inverter(camera, width, height, 1e-16 * F64(width))
+  expect too_fine.undistort_all(pixels).has(:refused(:no_convergence))
+}
+
 test "a tolerance that floats can't reach gives refusals, and never a miss" {
   inverter = Inverter(webcam, 752, 480, 1e-300)
   var refusals = 0
