@@ -1,5 +1,6 @@
 // The radial-tangential (Brown-Conrady) model, which maps ideal points to distorted ones.
 
+import ./definitions { distorted, is_finite, normalized }
 import ./point { Point }
 
 // The focal lengths and the principal point are in pixels. The coefficients have the names and the
@@ -18,6 +19,9 @@ pub data Calibration {
 
 // Returns the pixel at which the camera sees an ideal pixel.
 pub fn Calibration.distort(self, ideal: Point) -> Point {
+  claim identical(result, distorted(self, ideal))
+  claim if is_finite(result) { is_finite(ideal) }
+
   point = @normalize(ideal)
   (x, y) = @distort_normalized(point.x, point.y)
   @to_pixel(Point { x, y })
@@ -25,10 +29,18 @@ pub fn Calibration.distort(self, ideal: Point) -> Point {
 
 // Converts a pixel to normalized coordinates, which count focal lengths from the principal point.
 // For an ideal pixel, the result is the ray (x, y, 1).
-pub fn Calibration.normalize(self, pixel: Point) -> Point { (pixel - @principal()) / @focal() }
+pub fn Calibration.normalize(self, pixel: Point) -> Point {
+  claim identical(result, normalized(self, pixel))
+
+  (pixel - @principal()) / @focal()
+}
 
 // Converts normalized coordinates to a pixel.
-pub fn Calibration.to_pixel(self, point: Point) -> Point { point * @focal() + @principal() }
+pub fn Calibration.to_pixel(self, point: Point) -> Point {
+  claim identical(result, Point { x: point.x * @fx + @cx, y: point.y * @fy + @cy })
+
+  point * @focal() + @principal()
+}
 
 fn Calibration.focal(self) -> Point { Point { x: @fx, y: @fy } }
 

@@ -10,4 +10,11 @@ pub fn Point.over(self, other: Point) -> Point { Point { x: @x / other.x, y: @y 
 pub fn Point.dot(self, other: Point) -> F64 { @x * other.x + @y * other.y }
 
 // Returns the distance from the origin.
-pub fn Point.length(self) -> F64 { @x.hypot(@y) }
+pub fn Point.length(self) -> F64 {
+  claim identical(result, @x.hypot(@y))
+
+  // Otherwise a point that's NaN or infinite could pass for one that's close.
+  claim if result.is_finite() { @x.is_finite() and @y.is_finite() }
+
+  @x.hypot(@y)
+}

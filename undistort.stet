@@ -5,6 +5,7 @@ pub module
 must not panic
 
 import ./calibration
+import ./definitions { distance, distorted, is_finite, radius_of }
 import ./fold { Circle }
 import ./newton
 import ./point
@@ -63,6 +64,7 @@ pub type Inverter {
   pub readonly folds_before_corners: Bool,
   fold: Circle?,
 }
+  claim @tolerance.is_finite()
 
 // The image runs from (0, 0) to (width, height), edges included. The tolerance is how far, in
 // pixels, an answer may land from its pixel when it's distorted again.
@@ -131,10 +133,14 @@ pub fn Inverter.undistort(self, pixel: Point) -> Outcome {
   claim terminates
   claim (result is :refused(:outside_image)) == not in_image
   claim (result is :refused(:beyond_fold)) == (in_image and past_fold)
-  claim if result is :ideal(ideal) { (@calibration.distort(ideal) - pixel).length() <= @tolerance }
+  claim if result is :ideal(ideal) {
+    distance(distorted(@calibration, ideal), pixel) <= @tolerance
+  }
+
+  claim if result is :ideal(ideal) { is_finite(ideal) }
 
   // Even if the test of the pixel were wrong, no answer would come from the far side of the fold.
-  claim if result is :ideal(ideal) { @calibration.normalize(ideal).length() <= @fold_radius() }
+  claim if result is :ideal(ideal) { radius_of(@calibration, ideal) <= @fold_radius() }
 
   if not @is_in_image(pixel) { return :refused(:outside_image) }
   if is_beyond(@fold, @calibration, pixel) { return :refused(:beyond_fold) }
@@ -168,6 +174,8 @@ fn Inverter.solve(self, pixel: Point) -> Point? {
 
 // Runs Newton's method from a normalized point, and checks its answer just as a caller would.
 fn Inverter.solve_from(self, start: Point, pixel: Point) -> Point? {
+  claim if result is some(ideal) { is_finite(ideal) }
+
   // Aiming at half of the tolerance leaves room for rounding on the way back to pixels.
   aim = @tolerance / 2.0 / max(@calibration.fx, @calibration.fy)
   found = newton.solve(@calibration, @calibration.normalize(pixel), start, @fold_radius(), aim)
