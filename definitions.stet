@@ -4,6 +4,8 @@
 import ./calibration { Calibration }
 import ./point { Point }
 
+pub spec fn next_float(x: F64) -> F64 { F64.from_ordered_bits(x.ordered_bits() +% 1) }
+
 pub spec fn is_finite(point: Point) -> Bool { point.x.is_finite() and point.y.is_finite() }
 
 pub spec fn distance(a: Point, b: Point) -> F64 { (a.x - b.x).hypot(a.y - b.y) }
@@ -29,4 +31,40 @@ pub spec fn distorted(lens: Calibration, ideal: Point) -> Point {
     x: (x * radial + 2.0 * p1 * x * y + p2 * (r2 + 2.0 * x * x)) * fx + cx,
     y: (y * radial + 2.0 * p2 * x * y + p1 * (r2 + 2.0 * y * y)) * fy + cy,
   }
+}
+
+// Whether a distorted point is inside the outline that the lens makes of a circle about the center.
+// fold.stet says why this is the formula. Like the point, the radius is in normalized coordinates.
+pub spec fn is_within_outline(lens: Calibration, radius: F64, point: Point) -> Bool {
+  (drift_x, drift_y) = (lens.p2 * radius, lens.p1 * radius)
+  (x, y) = (point.x / radius - drift_x, point.y / radius - drift_y)
+  length = x.hypot(y)
+  length == 0.0
+    or length
+      <= radial_factor(lens, radius) + 2.0 * (drift_x * (x / length) + drift_y * (y / length))
+}
+
+// R = 1 + k1 r² + k2 r⁴ + k3 r⁶.
+pub spec fn radial_factor(lens: Calibration, r: F64) -> F64 {
+  ((lens.k3 * r * r + lens.k2) * r * r + lens.k1) * r * r + 1.0
+}
+
+// Whether the model has turned over at this radius, on the side where its tangential terms pull
+// toward the center. There its slope is 1 - 6 |q| r + 3 k1 r² + 5 k2 r⁴ + 7 k3 r⁶, for q = (p2,
+// p1).
+pub spec fn slopes_back_at(lens: Calibration, r: F64) -> Bool {
+  Calibration { k1, k2, k3, p1, p2, .. } = lens
+  (((7.0 * k3 * r * r + 5.0 * k2) * r * r + 3.0 * k1) * r + -6.0 * p2.hypot(p1)) * r + 1.0 < 0.0
+}
+
+// Whether the tangential terms are so strong at this radius that the model could fold first on some
+// other side. For a real lens they aren't.
+pub spec fn may_fold_sideways_at(lens: Calibration, r: F64) -> Bool {
+  Calibration { k1, k2, k3, p1, p2, .. } = lens
+  (((10.0 * k3 * r * r + 8.0 * k2) * r * r + 6.0 * k1) * r * r + 4.0).abs()
+    < 16.0 * r * p2.hypot(p1)
+}
+
+pub spec fn is_fold_radius(lens: Calibration, r: F64) -> Bool {
+  slopes_back_at(lens, r) != slopes_back_at(lens, next_float(r)) or may_fold_sideways_at(lens, r)
 }

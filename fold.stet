@@ -16,6 +16,9 @@
 
 import ./bisection
 import ./calibration { Calibration }
+import ./definitions {
+  is_fold_radius, is_within_outline, may_fold_sideways_at, next_float, slopes_back_at,
+}
 import ./point { Point }
 import ./polynomial
 
@@ -28,6 +31,18 @@ pub type Circle {
 
 // Returns the largest such circle, or none if the model never folds.
 pub fn find(lens: Calibration) -> Circle? {
+  claim if result is some(circle) {
+    circle.radius.is_finite() and is_fold_radius(lens, circle.radius)
+  }
+
+  claim if result is some(circle) {
+    every point: Point {
+      circle.encloses(point) == is_within_outline(lens, circle.radius, point)
+    }
+  }
+
+  claim if slopes_back_at(lens, F64.max_value()) { result is not none }
+
   radius = try (folds_opposite_q(lens) + folds_at_vertex(lens)).min()
   circle_at(lens, radius)
 }
@@ -55,24 +70,42 @@ pub fn locate(lens: Calibration, fold_radius: F64, distorted: Point) -> Point {
 // with almost no distortion.
 fn Circle.offset_of(self, distorted: Point) -> Point { distorted / @radius - @drift }
 
-fn circle_at(lens: Calibration, radius: F64) -> Circle {
+fn circle_at(lens: Calibration, r: F64) -> Circle {
   Circle {
-    radius,
-    radial_factor: polynomial.evaluate([1.0, 0.0, lens.k1, 0.0, lens.k2, 0.0, lens.k3], radius),
-    drift: tangential(lens) * radius,
+    radius: r,
+    radial_factor: ((lens.k3 * r * r + lens.k2) * r * r + lens.k1) * r * r + 1.0,
+    drift: tangential(lens) * r,
   }
 }
 
 // At c = -1 the determinant is (A - 6 t) (R - 2 t). The second factor is the mean of A - 4 t from
 // the center out to r, so the first one always reaches zero sooner.
 fn folds_opposite_q(lens: Calibration) -> List<F64> {
+  claim every r in result {
+    r.is_finite() and slopes_back_at(lens, r) != slopes_back_at(lens, next_float(r))
+  }
+
+  claim if slopes_back_at(lens, F64.max_value()) { not result.is_empty() }
+
   q = tangential(lens).length()
-  polynomial.sign_changes([1.0, -6.0 * q, 3.0 * lens.k1, 0.0, 5.0 * lens.k2, 0.0, 7.0 * lens.k3])
+  slope = [1.0, -6.0 * q, 3.0 * lens.k1, 0.0, 5.0 * lens.k2, 0.0, 7.0 * lens.k3]
+  prove every r: F64 {
+    if r.is_finite() {
+      (polynomial.evaluate(slope, r) < 0.0) == slopes_back_at(lens, r)
+    }
+  } by {
+    skips_zero_terms(-6.0 * q, 3.0 * lens.k1, 5.0 * lens.k2, 7.0 * lens.k3, r)
+  }
+
+  prove not slopes_back_at(lens, 0.0)
+  polynomial.sign_changes(slope)
 }
 
 // At the vertex the determinant is ((A - R) (9 R - A) - 64 t²) / 16. The first factor and t² are
 // divided by r² here, to leave out the root at the center.
 fn folds_at_vertex(lens: Calibration) -> List<F64> {
+  claim every r in result { r.is_finite() and may_fold_sideways_at(lens, r) }
+
   // Products of tiny coefficients would vanish, so this counts radii in units of 2^unit.
   unit = unit_exponent(lens)
   q = tangential(lens).length().ldexp(unit)
@@ -97,8 +130,30 @@ fn unit_exponent(lens: Calibration) -> Int {
 
 // A vertex outside -1 to 1 isn't any direction's cosine, so the determinant there means nothing.
 fn is_vertex_a_cosine(lens: Calibration, radius: F64) -> Bool {
+  claim if result { radius.is_finite() and may_fold_sideways_at(lens, radius) }
+
   a_plus_3r = [4.0, 0.0, 6.0 * lens.k1, 0.0, 8.0 * lens.k2, 0.0, 10.0 * lens.k3]
   polynomial.evaluate(a_plus_3r, radius).abs() < 16.0 * radius * tangential(lens).length()
 }
 
 fn tangential(lens: Calibration) -> Point { Point { x: lens.p2, y: lens.p1 } }
+
+// Horner's rule gives the same value without the terms that are 0.
+proof fn skips_zero_terms(a: F64, b: F64, c: F64, d: F64, r: F64) {
+  claim if r.is_finite() {
+    is_same(
+      polynomial.evaluate([1.0, a, b, 0.0, c, 0.0, d], r),
+      (((d * r * r + c) * r * r + b) * r + a) * r + 1.0,
+    )
+  }
+
+  if not r.is_finite() { return }
+  (long_c, short_c) = (((0.0 * r + d) * r + 0.0) * r + c, d * r * r + c)
+  prove is_same(long_c, short_c)
+  (long_b, short_b) = ((long_c * r + 0.0) * r + b, short_c * r * r + b)
+  prove is_same(long_b, short_b)
+  prove is_same(long_b * r + a, short_b * r + a)
+  prove is_same((long_b * r + a) * r + 1.0, (short_b * r + a) * r + 1.0)
+}
+
+spec fn is_same(a: F64, b: F64) -> Bool { a == b or (a.is_nan() and b.is_nan()) }

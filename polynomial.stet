@@ -1,6 +1,7 @@
 // Polynomials in one variable, as slices of coefficients with the constant term first.
 
 import ./bisection
+import ./definitions { next_float }
 
 pub fn evaluate(coefficients: [F64], x: F64) -> F64 {
   var value = 0.0
@@ -26,8 +27,17 @@ pub fn product(a: [F64], b: [F64]) -> List<F64> {
 // its own in each such stretch. Working back from the highest derivative therefore finds even a dip
 // that's too narrow for a scan to notice.
 pub fn sign_changes(coefficients: [F64]) -> List<F64> {
+  claim are_rising(result)
+  claim every x in result { changes_sign_at(coefficients, x) }
+  claim if result.is_empty() { ends_as_it_starts(coefficients) }
+
   var changes = List<F64>()
   for order in reverse 0..coefficients.size {
+    invariant are_rising(changes)
+    invariant if order == 0 {
+      every x in changes { changes_sign_at(coefficients, x) }
+    }
+
     changes = sign_changes_between(derivative(coefficients, order), changes)
   }
 
@@ -36,8 +46,33 @@ pub fn sign_changes(coefficients: [F64]) -> List<F64> {
 
 // The polynomial has to be monotonic between its turning points.
 fn sign_changes_between(coefficients: [F64], turning_points: [F64]) -> List<F64> {
+  proved require are_rising(turning_points)
+
+  claim are_rising(result)
+  claim every x in result { changes_sign_at(coefficients, x) }
+  claim if result.is_empty() { ends_as_it_starts(coefficients) }
+
   var changes = List<F64>(), low = 0.0
-  for high in turning_points + [F64.max_value()] {
+  for i, high in turning_points + [F64.max_value()] {
+    invariant identical(
+      low,
+      if i == 0 {
+        0.0
+      } else if i <= turning_points.size {
+        turning_points[i - 1]
+      } else {
+        F64.max_value()
+      },
+    )
+    invariant are_rising(changes)
+    invariant every x in changes {
+      x.ordered_bits() <= low.ordered_bits() and changes_sign_at(coefficients, x)
+    }
+
+    invariant if changes.is_empty() {
+      is_negative_at(coefficients, low) == is_negative_at(coefficients, 0.0)
+    }
+
     was_negative = is_negative_at(coefficients, low)
     if is_negative_at(coefficients, high) != was_negative {
       change = bisection.last_where(low, high, x => is_negative_at(coefficients, x) == was_negative)
@@ -53,12 +88,32 @@ fn sign_changes_between(coefficients: [F64], turning_points: [F64]) -> List<F64>
 fn is_negative_at(coefficients: [F64], x: F64) -> Bool { evaluate(coefficients, x) < 0.0 }
 
 fn derivative(coefficients: [F64], order: Size) -> List<F64> {
+  claim if order == 0 { identical(result[..], coefficients) }
+
   var result = List<F64>()
   for power in order..coefficients.size {
+    invariant if order == 0 { identical(result[..], coefficients[..power]) }
+
     var coefficient = coefficients[power]
     for step in 0..order { coefficient *= F64(power - step) }
     result.push(coefficient)
   }
 
   result
+}
+
+spec fn changes_sign_at(coefficients: [F64], x: F64) -> Bool {
+  x.is_finite()
+    and next_float(x).is_finite()
+    and (evaluate(coefficients, x) < 0.0) != (evaluate(coefficients, next_float(x)) < 0.0)
+}
+
+spec fn ends_as_it_starts(coefficients: [F64]) -> Bool {
+  (evaluate(coefficients, 0.0) < 0.0) == (evaluate(coefficients, F64.max_value()) < 0.0)
+}
+
+spec fn are_rising(xs: [F64]) -> Bool {
+  (every x in xs {
+    F64(0).ordered_bits() <= x.ordered_bits() <= F64.max_value().ordered_bits()
+  }) and every i in 1..xs.size { xs[i - 1].ordered_bits() <= xs[i].ordered_bits() }
 }
