@@ -68,3 +68,8 @@ pub spec fn may_fold_sideways_at(lens: Calibration, r: F64) -> Bool {
 pub spec fn is_fold_radius(lens: Calibration, r: F64) -> Bool {
   slopes_back_at(lens, r) != slopes_back_at(lens, next_float(r)) or may_fold_sideways_at(lens, r)
 }
+
+// Whether a distorted pixel is beyond the fold. The radius is infinite for a lens with none.
+pub spec fn is_past_fold(lens: Calibration, fold_radius: F64, pixel: Point) -> Bool {
+  fold_radius.is_finite() and not is_within_outline(lens, fold_radius, normalized(lens, pixel))
+}

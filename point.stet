@@ -14,7 +14,7 @@ pub fn Point.length(self) -> F64 {
   claim identical(result, @x.hypot(@y))
 
   // Otherwise a point that's NaN or infinite could pass for one that's close.
-  claim if result.is_finite() { @x.is_finite() and @y.is_finite() }
+  claim if result < F64.infinity() { @x.is_finite() and @y.is_finite() }
 
   @x.hypot(@y)
 }

@@ -5,7 +5,9 @@ pub module
 must not panic
 
 import ./calibration
-import ./definitions { distance, distorted, is_finite, radius_of }
+import ./definitions {
+  distance, distorted, is_finite, is_fold_radius, is_past_fold, radius_of, slopes_back_at,
+}
 import ./fold { Circle }
 import ./newton
 import ./point
@@ -65,6 +67,7 @@ pub type Inverter {
   fold: Circle?,
 }
   claim @tolerance.is_finite()
+  claim identical(@fold, fold.find(@calibration))
 
 // The image runs from (0, 0) to (width, height), edges included. The tolerance is how far, in
 // pixels, an answer may land from its pixel when it's distorted again.
@@ -75,15 +78,29 @@ pub fn Inverter.new(
   tolerance: F64 = default_tolerance,
 ) -> Inverter fails SetupError {
   spec lens = calibration
+  spec has_focal_lengths = every f in [lens.fx, lens.fy] { f.is_finite() and f > 0.0 }
+  spec has_principal_point = lens.cx.is_finite() and lens.cy.is_finite()
+  spec has_coefficients = every k in [lens.k1, lens.k2, lens.k3, lens.p1, lens.p2] {
+    -1e100 <= k <= 1e100
+  }
+
+  spec has_size = width > 0 and height > 0
+  spec has_tolerance = tolerance.is_finite() and tolerance > 0.0
 
   claim terminates
   claim succeeds
-    == ((every x in [lens.fx, lens.fy, tolerance] { x.is_finite() and x > 0.0 })
-      and lens.cx.is_finite()
-      and lens.cy.is_finite()
-      and (every k in [lens.k1, lens.k2, lens.k3, lens.p1, lens.p2] { -1e100 <= k <= 1e100 })
-      and width > 0
-      and height > 0)
+    == (has_focal_lengths
+      and has_principal_point
+      and has_coefficients
+      and has_size
+      and has_tolerance)
+
+  // A reason always names something that's really wrong.
+  claim if fails :bad_focal_length { not has_focal_lengths }
+  claim if fails :bad_principal_point { not has_principal_point }
+  claim if fails :bad_coefficient { not has_coefficients }
+  claim if fails :bad_image_size { not has_size }
+  claim if fails :bad_tolerance { not has_tolerance }
 
   claim if succeeds {
     identical(result.calibration, calibration)
@@ -92,8 +109,9 @@ pub fn Inverter.new(
   }
 
   claim if succeeds {
-    result.folds_before_corners
-      == any corner in corners(width, height) { result.undistort(corner) is :refused(:beyond_fold) }
+    result.folds_before_corners == any x in [0.0, F64(width)] {
+      any y in [0.0, F64(height)] { result.undistort(Point { x, y }) is :refused(:beyond_fold) }
+    }
   }
 
   Calibration { fx, fy, cx, cy, k1, k2, p1, p2, k3 } = calibration
@@ -122,13 +140,18 @@ fn is_beyond(fold_circle: Circle?, calibration: Calibration, pixel: Point) -> Bo
 
 // Returns how far from the optical axis the model stays one-to-one, in normalized ideal
 // coordinates. It's infinite if the model never folds.
-pub fn Inverter.fold_radius(self) -> F64 { @fold?.radius else F64.infinity() }
+pub fn Inverter.fold_radius(self) -> F64 {
+  claim result == F64.infinity() or is_fold_radius(@calibration, result)
+  claim if slopes_back_at(@calibration, F64.max_value()) { result.is_finite() }
+
+  @fold?.radius else F64.infinity()
+}
 
 // Returns the ideal point that the camera sees at this pixel, or the reason that there's none.
 pub fn Inverter.undistort(self, pixel: Point) -> Outcome {
   spec in_image =
     pixel.x >= 0.0 and pixel.x <= F64(@width) and pixel.y >= 0.0 and pixel.y <= F64(@height)
-  spec past_fold = @fold is some(circle) and not circle.encloses(@calibration.normalize(pixel))
+  spec past_fold = is_past_fold(@calibration, @fold_radius(), pixel)
 
   claim terminates
   claim (result is :refused(:outside_image)) == not in_image
@@ -181,6 +204,9 @@ fn Inverter.solve_from(self, start: Point, pixel: Point) -> Point? {
   found = newton.solve(@calibration, @calibration.normalize(pixel), start, @fold_radius(), aim)
   ideal = @calibration.to_pixel(found)
   lands_on_pixel = (@calibration.distort(ideal) - pixel).length() <= @tolerance
+
+  // This step makes the proof quick.
+  prove if lands_on_pixel { is_finite(@calibration.distort(ideal) - pixel) }
   is_inside_fold = @calibration.normalize(ideal).length() <= @fold_radius()
   if lands_on_pixel and is_inside_fold { ideal } else { none }
 }
