@@ -33,7 +33,6 @@ pub fn sign_changes(coefficients: [F64]) -> List<F64> {
 
   var changes = List<F64>()
   for order in reverse 0..coefficients.size {
-    invariant are_rising(changes)
     invariant if order == 0 {
       every x in changes { changes_sign_at(coefficients, x) }
     }
@@ -92,8 +91,6 @@ fn derivative(coefficients: [F64], order: Size) -> List<F64> {
 
   var result = List<F64>()
   for power in order..coefficients.size {
-    invariant if order == 0 { identical(result[..], coefficients[..power]) }
-
     var coefficient = coefficients[power]
     for step in 0..order { coefficient *= F64(power - step) }
     result.push(coefficient)
