@@ -48,6 +48,22 @@ test "a fold that starts off the tangential line is found" {
   expect_radius_matches_scan(off_axis_lens)
 }
 
+test "a fold off the tangential line is where another solver puts it, whichever way that line runs" {
+  // The radii come from the README's model, differentiated numerically to 50 digits. Random lenses
+  // almost never fold this way.
+  (k1, k2, k3, radius) = each(
+    (3.38, -1.69, 0.47, 0.9136318783180125),
+    (3.24, -1.18, 0.0, 0.8003632764784443),
+    (3.25, -1.17, -0.03, 0.7948626728696293),
+  )
+
+  for q in circle(1.0, 12) {
+    lens = Calibration { ..unit_camera, k1, k2, k3, p1: q.y, p2: q.x }
+    expect radius_of(lens).is_near(radius, 1e-12)
+    expect folds_opposite_q(lens).all(other => other > radius + 1e-6)
+  }
+}
+
 test "a fold is found in the same place, however small the coefficients are" {
   // From about 2^-90 down, the square of k3 is too small for a float.
   exponent = each(50, -50, -90, -130, -160)
