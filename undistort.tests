@@ -143,6 +143,18 @@ test "on any camera and at any tolerance, the answers stop at the fold's outline
   }
 }
 
+// The restart would hide a weaker Newton's method from the other tests, and it's far slower.
+test "a real lens needs no restart, even next to the fold" (seed: Int) {
+  var rng = random.new(seed)
+  inverter = inverter_around_fold(edit rng, :slight) else return
+  camera = inverter.calibration
+  for part in [0.3, 0.9, 0.9999] {
+    for ray in circle(inverter.fold_radius() * part, 11) {
+      expect inverter.solve_from(at(0.0, 0.0), camera.distort(camera.to_pixel(ray))) is not none
+    }
+  }
+}
+
 test "a pixel is answered whatever the sizes of the focal lengths and the coefficients" (
   seed: Int,
 ) {
