@@ -25,4 +25,6 @@
 - The first fold counts, even if the model becomes one-to-one again farther out.
 - Tangential terms make the model fold sooner in some directions than in others. The fold radius is
   the soonest, and it holds in every direction.
+- The flag looks only at the four corners. Tangential terms far beyond any real lens's can make the
+  fold cut an edge and no corner. Then the flag is off, and those pixels are still refused.
 - A pixel within rounding error of the fold may be answered or refused.

@@ -57,21 +57,39 @@ pixel (u, v):
     distorted v = cy + fy (y R + 2 p2 x y + p1 (r² + 2 y²))
 
 ## What's proved, and what isn't
+The claims are about floats, so "the model" means the formula above as floats work it out, by Horner's
+rule. Their terms are in definitions.stet, which calls none of the package's code. They take a
+distance to be what std's `hypot` gives.
+
 **Checked on every call,** with a proof that no answer skips the check:
-- A returned point, passed to `distort`, lands within the tolerance of its pixel.
-- A returned point is within the fold radius that the inverter found.
+- A returned point is finite, and the model sends it to within the tolerance of its pixel.
+- A returned point is within `fold_radius()` of the optical axis.
 
 **Proved:**
+- `distort` computes the model, and `normalize` and `to_pixel` compute their parts of it.
 - A pixel is refused as outside the image exactly when it is.
-- A pixel in the image is refused as beyond the fold exactly when it fails the inverter's fold test.
-- The flag is set exactly when one of the corners would be refused as beyond the fold.
+- A pixel in the image is refused as beyond the fold exactly when it's outside the fold's outline.
+  That's given by a formula of the inverter's own calibration and `fold_radius()`.
+- A finite fold radius is a radius where the calibration's slope changes sign, to the last float, on
+  the side where its tangential terms pull inward. This leaves out tangential terms so strong there
+  that the lens could fold first on another side, which a real lens's aren't.
+- A lens whose slope on that side ends up negative, as with a negative `k1` alone, has a finite fold
+  radius.
+- The flag is set exactly when (0, 0), (width, 0), (0, height) or (width, height) would be refused as
+  beyond the fold.
 - A batch has one outcome for each pixel, in order, and each is what a single call gives.
-- Building an inverter succeeds exactly when its numbers are in the ranges that NOTES.md gives.
+- Building an inverter succeeds exactly when its numbers are in the ranges that NOTES.md gives, and
+  a rejection names one that's out of range.
 - No call panics, and building an inverter and undistorting always come to an end.
 
 **Only tested:**
-- That `distort` is the model above, against values worked out by hand and by another solver.
-- That the fold radius and the fold test are right, against formulas and brute-force scans of random
-  lenses, and that the flag looks at the right four corners.
-- That every pixel inside the image and the fold gets an answer, on random lenses and a whole frame.
-- Which reason a rejected setup gives.
+- That the model's formula is the right one, against values worked out by hand and by another solver.
+- That the fold radius is the first fold, that no fold is missed when the slope turns positive again,
+  and where a fold on another side is. These are compared with formulas, another solver and
+  brute-force scans of random lenses.
+- That the outline's formula describes the distorted fold circle, against a polygon drawn from
+  `distort`.
+- That every pixel inside the image and the fold gets an answer. The proofs would allow
+  `:no_convergence` for all of them. It's tested on a whole frame, and on random lenses, focal
+  lengths, principal points and image sizes, at tolerances from 1e-12 of the longer side to 100 pixels.
+- The default tolerance, and the finest one, for images from 500 to 16,000 pixels wide.

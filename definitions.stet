@@ -49,9 +49,8 @@ pub spec fn radial_factor(lens: Calibration, r: F64) -> F64 {
   ((lens.k3 * r * r + lens.k2) * r * r + lens.k1) * r * r + 1.0
 }
 
-// Whether the model has turned over at this radius, on the side where its tangential terms pull
-// toward the center. There its slope is 1 - 6 |q| r + 3 k1 r² + 5 k2 r⁴ + 7 k3 r⁶, for q = (p2,
-// p1).
+// Whether the model has turned over at this radius, on the side where its tangential terms
+// q = (p2, p1) pull toward the center. Its slope is 1 - 6 |q| r + 3 k1 r² + 5 k2 r⁴ + 7 k3 r⁶.
 pub spec fn slopes_back_at(lens: Calibration, r: F64) -> Bool {
   Calibration { k1, k2, k3, p1, p2, .. } = lens
   (((7.0 * k3 * r * r + 5.0 * k2) * r * r + 3.0 * k1) * r + -6.0 * p2.hypot(p1)) * r + 1.0 < 0.0
@@ -65,6 +64,7 @@ pub spec fn may_fold_sideways_at(lens: Calibration, r: F64) -> Bool {
     < 16.0 * r * p2.hypot(p1)
 }
 
+// This doesn't say that no fold comes sooner, nor where a sideways one is. Those are only tested.
 pub spec fn is_fold_radius(lens: Calibration, r: F64) -> Bool {
   slopes_back_at(lens, r) != slopes_back_at(lens, next_float(r)) or may_fold_sideways_at(lens, r)
 }
