@@ -1,6 +1,5 @@
 // Lenses and points for the other tests.
 
-import arrays
 import math { tau }
 import random { Rng }
 import ./calibration { Calibration }
@@ -34,9 +33,19 @@ pub fn random_lens(edit rng: Rng, strength: Tangential) -> Calibration {
 
 // Returns a lens on the unit camera whose coefficients are 0, or of any size from 1e-200 to 1e100.
 pub fn lens_of_any_strength(edit rng: Rng) -> Calibration {
-  signs = arrays.map([0; 5], _ => F64(rng.below(3) - 1))
-  [k1, k2, k3, p1, p2] = arrays.map(signs, sign => sign * at_any_scale(edit rng, 1e-200, 1e100))
-  Calibration { ..unit_camera, k1, k2, k3, p1, p2 }
+  Calibration {
+    ..unit_camera,
+    k1: any_coefficient(edit rng),
+    k2: any_coefficient(edit rng),
+    k3: any_coefficient(edit rng),
+    p1: any_coefficient(edit rng),
+    p2: any_coefficient(edit rng),
+  }
+}
+
+fn any_coefficient(edit rng: Rng) -> F64 {
+  sign = F64(rng.below(3) - 1)
+  sign * at_any_scale(edit rng, 1e-200, 1e100)
 }
 
 // Puts a random lens on a camera for an image of this size. Its view may be wide or narrow, its
