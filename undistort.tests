@@ -320,6 +320,15 @@ test "tangential terms can bring the fold inside the corners" {
   expect Inverter(Calibration { ..lens, p1: each(0.01, -0.01) }, 640, 480).folds_before_corners
 }
 
+test "a fold that cuts an edge and no corner raises the flag" {
+  // The fold's outline has a dent that reaches 3 pixels past the middle of the left edge.
+  lens = Calibration { fx: 500.0, fy: 500.0, cx: 87.5, cy: 240.0, k1: 2.25, k2: -0.6, p2: 0.83 }
+  inverter = Inverter(lens, 640, 480)
+  expect inverter.undistort(at(each(0.0, 640.0), each(0.0, 480.0))) is :ideal(_)
+  expect inverter.undistort(at(2.0, 240.0)) == :refused(:beyond_fold)
+  expect inverter.folds_before_corners
+}
+
 test "an image is flagged just when some of it is refused" (seed: Int, strength: Tangential) {
   var rng = random.new(seed)
   lens = random_lens(edit rng, strength)
