@@ -11,6 +11,9 @@ pub const unit_camera = Calibration { fx: 1.0, fy: 1.0, cx: 0.0, cy: 0.0 }
 // A lens that first folds to either side of the line of its tangential terms, and not on it.
 pub const off_axis_lens = Calibration { ..unit_camera, k1: 3.41, k2: -1.57, k3: 0.38, p2: 1.0 }
 
+// A lens that folds on that line, with a dent in its outline there.
+pub const dented_lens = Calibration { ..unit_camera, k1: 2.25, k2: -0.6, p2: 0.83 }
+
 // How strong the tangential terms are. Real lenses have slight ones.
 pub table Tangential | limit: F64 {
   radial_only        | 0.0
@@ -76,7 +79,7 @@ pub fn rescaled(lens: Calibration, exponent: Int) -> Calibration {
   }
 }
 
-fn within(edit rng: Rng, limit: F64) -> F64 { (2.0 * rng.float() - 1.0) * limit }
+pub fn within(edit rng: Rng, limit: F64) -> F64 { (2.0 * rng.float() - 1.0) * limit }
 
 // Returns a number from low to high, with each power of ten as likely as the next.
 pub fn at_any_scale(edit rng: Rng, low: F64, high: F64) -> F64 {
@@ -85,11 +88,10 @@ pub fn at_any_scale(edit rng: Rng, low: F64, high: F64) -> F64 {
 
 // Returns points that are evenly spaced on a circle about the origin.
 pub fn circle(radius: F64, count: Size) -> List<Point> {
-  List.filled_by(count, i => {
-    angle = tau * F64(i) / F64(count)
-    Point { x: angle.cos(), y: angle.sin() } * radius
-  })
+  List.filled_by(count, i => toward(tau * F64(i) / F64(count)) * radius)
 }
+
+pub fn toward(angle: F64) -> Point { Point { x: angle.cos(), y: angle.sin() } }
 
 // The plain version: it counts how often a ray from the point crosses the outline.
 pub fn is_inside(outline: [Point], point: Point) -> Bool {

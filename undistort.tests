@@ -1,7 +1,8 @@
+import math { tau }
 import random { Rng }
 import ./lenses {
-  Tangential, at_any_scale, circle, is_inside, lens_of_any_strength, off_axis_lens, random_camera,
-  random_lens, unit_camera,
+  Tangential, at_any_scale, circle, dented_lens, is_inside, lens_of_any_strength, off_axis_lens,
+  random_camera, random_lens, rescaled, toward, unit_camera, within,
 }
 
 const pinhole = Calibration { fx: 500.0, fy: 500.0, cx: 320.0, cy: 240.0 }
@@ -60,6 +61,15 @@ fn inverter_around_fold(edit rng: Rng, strength: Tangential) -> Inverter? {
   focal = half / (1.1 * reach)
   fitted = Calibration { ..lens, fx: focal.x, fy: focal.y, cx: half.x, cy: half.y }
   Inverter(fitted, width, height, tolerance)
+}
+
+// Returns an inverter of a random size, whose image lies between two opposite corners that are in
+// normalized coordinates.
+fn inverter_between(edit rng: Rng, lens: Calibration, a: Point, b: Point) -> Inverter {
+  (width, height) = (1 + rng.below(4000), 1 + rng.below(4000))
+  (fx, fy) = (F64(width) / (a.x - b.x).abs(), F64(height) / (a.y - b.y).abs())
+  camera = Calibration { ..lens, fx, fy, cx: -min(a.x, b.x) * fx, cy: -min(a.y, b.y) * fy }
+  Inverter(camera, width, height)
 }
 
 fn Inverter.expect_answer(self, pixel: Point) {
@@ -322,11 +332,33 @@ test "tangential terms can bring the fold inside the corners" {
 
 test "a fold that cuts an edge and no corner raises the flag" {
   // The fold's outline has a dent that reaches 3 pixels past the middle of the left edge.
-  lens = Calibration { fx: 500.0, fy: 500.0, cx: 87.5, cy: 240.0, k1: 2.25, k2: -0.6, p2: 0.83 }
+  lens = Calibration { ..dented_lens, fx: 500.0, fy: 500.0, cx: 87.5, cy: 240.0 }
   inverter = Inverter(lens, 640, 480)
   expect inverter.undistort(at(each(0.0, 640.0), each(0.0, 480.0))) is :ideal(_)
   expect inverter.undistort(at(2.0, 240.0)) == :refused(:beyond_fold)
   expect inverter.folds_before_corners
+}
+
+test "an image is flagged just when the outline crosses it, at any place on any edge" (seed: Int) {
+  var rng = random.new(seed)
+  edge_angle = tau / 4.0 * F64(each(0..4))
+  (inward, along) = (toward(edge_angle), toward(edge_angle + tau / 4.0))
+
+  // Turning the tangential terms makes the dent point at the edge, a little aslant.
+  angle = edge_angle + within(edit rng, 0.04)
+  shape = each(dented_lens, off_axis_lens)
+  q = toward(angle) * shape.p2
+  scaled = rescaled(Calibration { ..shape, p1: q.y, p2: q.x }, rng.below(200) - 150)
+  lens = Calibration { ..scaled, fx: 1.0, fy: 1.0 }
+  radius = Inverter(lens, 1, 1).fold_radius()
+  dent = List.filled_by(1000, i => lens.distort(toward(angle - 0.5 + F64(i) / 1000.0) * -radius))
+  tip = dent.max_by(point => point.dot(inward)) else panic("the dent is empty")
+
+  near = tip + along * (radius * at_any_scale(edit rng, 0.01, 0.2))
+  far = tip - along * (radius * at_any_scale(edit rng, 0.01, 0.2)) + inward * radius
+  hair = inward * (radius * 1e-6)
+  expect inverter_between(edit rng, lens, near - hair, far).folds_before_corners
+  expect not inverter_between(edit rng, lens, near + hair, far).folds_before_corners
 }
 
 test "an image is flagged just when some of it is refused" (seed: Int, strength: Tangential) {
