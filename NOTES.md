@@ -14,7 +14,8 @@
 2. I never get an answer for a pixel outside the image.
 3. I never get an answer for a pixel beyond the fold, nor a point from the far side of the fold.
 4. A batch gives me one result for each pixel, in my order, and each is what a single call gives.
-5. If the lens folds back before a corner of the image, I'm told when I build the inverter.
+5. If any of my image is beyond the fold, at a corner or between two, I'm told when I build the
+   inverter.
 6. A pixel that's in the image and inside the fold gets its answer, unless floating point can't
    reach the tolerance.
 
@@ -25,6 +26,4 @@
 - The first fold counts, even if the model becomes one-to-one again farther out.
 - Tangential terms make the model fold sooner in some directions than in others. The fold radius is
   the soonest, and it holds in every direction.
-- The flag looks only at the four corners. Tangential terms far beyond any real lens's can make the
-  fold cut an edge and no corner. Then the flag is off, and those pixels are still refused.
 - A pixel within rounding error of the fold may be answered or refused.

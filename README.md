@@ -30,7 +30,7 @@ demo/main.stet does the same for a list of pixels. One core does about 4 million
 | `Inverter(camera, width, height, tolerance)` | Builds an inverter, or fails with a `SetupError`. The tolerance is in pixels, and is 1e-6 if you leave it out. |
 | `inverter.undistort(pixel)` | Returns `:ideal(point)` or `:refused(reason)`. |
 | `inverter.undistort_all(pixels)` | Returns one such outcome for each pixel, in order. |
-| `inverter.folds_before_corners` | Is true if a corner of the image is beyond the fold. The inverter still answers for pixels that aren't. |
+| `inverter.folds_before_corners` | Is true if any of the image is beyond the fold, be it a corner or part of an edge. The inverter still answers for pixels that aren't. |
 | `inverter.fold_radius()` | Returns the radius of the largest disc on which the model is one-to-one, in normalized ideal coordinates. It's infinite if the model never folds. |
 | `camera.distort(ideal)` | Applies the model, from an ideal pixel to a distorted one. |
 | `camera.normalize(pixel)`, `camera.to_pixel(point)` | Convert between pixels and normalized coordinates. To triangulate, normalize an ideal point, which gives the ray (x, y, 1). |
@@ -75,8 +75,8 @@ distance to be what std's `hypot` gives.
   that the lens could fold first on another side, which a real lens's aren't.
 - A lens whose slope on that side ends up negative, as with a negative `k1` alone, has a finite fold
   radius.
-- The flag is set exactly when (0, 0), (width, 0), (0, height) or (width, height) would be refused as
-  beyond the fold.
+- The flag is set if (0, 0), (width, 0), (0, height) or (width, height) would be refused as beyond the
+  fold, and it's never set unless some pixel would be.
 - A batch has one outcome for each pixel, in order, and each is what a single call gives.
 - Building an inverter succeeds exactly when its numbers are in the ranges that NOTES.md gives, and
   a rejection names one that's out of range.
@@ -89,6 +89,8 @@ distance to be what std's `hypot` gives.
   brute-force scans of random lenses.
 - That the outline's formula describes the distorted fold circle, against a polygon drawn from
   `distort`.
+- That the flag is set when the fold cuts an edge and no corner, which takes tangential terms far
+  beyond a real lens's.
 - That every pixel inside the image and the fold gets an answer. The proofs would allow
   `:no_convergence` for all of them. It's tested on a whole frame, and on random lenses, focal
   lengths, principal points and image sizes, at tolerances from 1e-12 of the longer side to 100 pixels.

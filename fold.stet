@@ -57,6 +57,27 @@ pub fn Circle.encloses(self, distorted: Point) -> Bool {
   distance == 0.0 or distance <= @radial_factor + 2.0 * @drift.dot(offset / distance)
 }
 
+// Returns the places to test on a line between two distorted points, as parts of the way along it.
+// If the circle encloses these and both ends, it encloses the whole line. The ends aren't enough,
+// since strong tangential terms dent the distorted circle.
+//
+// With o for a point's offset, `encloses` asks whether (|o|² - 2 r q·o)² - R² |o|² is at most 0.
+// Along a line that's a quartic, which peaks where its derivative changes sign.
+pub fn Circle.tight_spots(self, from: Point, to: Point) -> List<F64> {
+  claim every part in result { 0.0 <= part <= 1.0 }
+
+  start = @offset_of(from)
+  way = @offset_of(to) - start
+  square = [start.dot(start), 2.0 * start.dot(way), way.dot(way)]
+  shifted = [square[0] - 2.0 * @drift.dot(start), square[1] - 2.0 * @drift.dot(way), square[2]]
+  var excess = polynomial.product(shifted, shifted)
+  for power, coefficient in square {
+    excess[power] -= @radial_factor * @radial_factor * coefficient
+  }
+
+  polynomial.sign_changes(polynomial.derivative(excess, 1)).filter(part => part <= 1.0)
+}
+
 // Finds the ideal point for a distorted one that's inside the fold, by shrinking a circle until it
 // passes through the point. That's far slower than Newton's method, but can't get stuck. The fold's
 // radius may be infinite.

@@ -86,7 +86,7 @@ fn sign_changes_between(coefficients: [F64], turning_points: [F64]) -> List<F64>
 
 fn is_negative_at(coefficients: [F64], x: F64) -> Bool { evaluate(coefficients, x) < 0.0 }
 
-fn derivative(coefficients: [F64], order: Size) -> List<F64> {
+pub fn derivative(coefficients: [F64], order: Size) -> List<F64> {
   claim if order == 0 { identical(result[..], coefficients) }
 
   var result = List<F64>()

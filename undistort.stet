@@ -61,8 +61,8 @@ pub type Inverter {
   pub readonly width: Int,
   pub readonly height: Int,
   pub readonly tolerance: F64,
-  // Whether a corner of the image is beyond the fold. The inverter still answers for the pixels
-  // that aren't, but the calibration can't be trusted near the edges.
+  // Whether any of the image is beyond the fold. The inverter still answers for the pixels that
+  // aren't, but the calibration can't be trusted near the edges.
   pub readonly folds_before_corners: Bool,
   fold: Circle?,
 }
@@ -108,9 +108,16 @@ pub fn Inverter.new(
       and identical(result.tolerance, tolerance)
   }
 
-  claim if succeeds {
-    result.folds_before_corners == any x in [0.0, F64(width)] {
-      any y in [0.0, F64(height)] { result.undistort(Point { x, y }) is :refused(:beyond_fold) }
+  claim if succeeds and result.folds_before_corners {
+    any pixel: Point { result.undistort(pixel) is :refused(:beyond_fold) }
+  }
+
+  // That no other pixel is beyond the fold either is only tested.
+  claim if succeeds and not result.folds_before_corners {
+    every x in [0.0, F64(width)] {
+      every y in [0.0, F64(height)] {
+        result.undistort(Point { x, y }) is not :refused(:beyond_fold)
+      }
     }
   }
 
@@ -122,16 +129,56 @@ pub fn Inverter.new(
   if not is_positive(tolerance) { fail :bad_tolerance }
 
   circle = fold.find(calibration)
-  folds_before_corners =
-    corners(width, height).any(corner => is_beyond(circle, calibration, corner))
-  Inverter { calibration, width, height, tolerance, folds_before_corners, fold: circle }
+  beyond = find_pixel_beyond(circle, calibration, width, height)
+  folds_before_corners = beyond is not none
+  inverter = Inverter { calibration, width, height, tolerance, folds_before_corners, fold: circle }
+  prove if beyond is some(pixel) { inverter.undistort(pixel) is :refused(:beyond_fold) }
+  inverter
 }
 
 fn is_positive(x: F64) -> Bool { x > 0.0 and x.is_finite() }
 
-fn corners(width: Int, height: Int) -> [Point; 4] {
-  (x, y) = (F64(width), F64(height))
-  [Point { x: 0.0, y: 0.0 }, Point { x, y: 0.0 }, Point { x: 0.0, y }, Point { x, y }]
+// Returns a pixel of the image that's beyond the fold, if there's any. The fold's outline has no
+// holes, so it's enough to look along the edges.
+fn find_pixel_beyond(fold_circle: Circle?, lens: Calibration, width: Int, height: Int) -> Point? {
+  proved require width > 0 and height > 0
+
+  claim if result is some(pixel) {
+    0.0 <= pixel.x <= F64(width) and 0.0 <= pixel.y <= F64(height)
+  }
+
+  claim if result is some(pixel) { is_beyond(fold_circle, lens, pixel) }
+  claim if result is none {
+    every x in [0.0, F64(width)] {
+      every y in [0.0, F64(height)] { not is_beyond(fold_circle, lens, Point { x, y }) }
+    }
+  }
+
+  circle = try fold_circle
+  (right, bottom) = (F64(width), F64(height))
+  for y in [0.0, bottom] {
+    for x in [0.0, right] {
+      if is_beyond(circle, lens, Point { x, y }) { return Point { x, y } }
+    }
+  }
+
+  for y in [0.0, bottom] {
+    (from, to) = (lens.normalize(Point { x: 0.0, y }), lens.normalize(Point { x: right, y }))
+    for part in circle.tight_spots(from, to) {
+      pixel = Point { x: part * right, y }
+      if is_beyond(circle, lens, pixel) { return pixel }
+    }
+  }
+
+  for x in [0.0, right] {
+    (from, to) = (lens.normalize(Point { x, y: 0.0 }), lens.normalize(Point { x, y: bottom }))
+    for part in circle.tight_spots(from, to) {
+      pixel = Point { x, y: part * bottom }
+      if is_beyond(circle, lens, pixel) { return pixel }
+    }
+  }
+
+  none
 }
 
 fn is_beyond(fold_circle: Circle?, calibration: Calibration, pixel: Point) -> Bool {
