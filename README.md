@@ -45,8 +45,8 @@ the model is almost flat, so the ideal point is much less certain than that.
 | `:beyond_fold` | The pixel is in the image, but no ideal point within the fold radius distorts to it. |
 | `:no_convergence` | No point was found within the tolerance, as when that's finer than floats can resolve. |
 
-The finest tolerance grows with the image. An ordinary lens reaches 2e-15 of the image's width, which
-is 1e-12 pixels for a width of 500, and 8e-12 for 4,000.
+The finest tolerance grows with the image. An ordinary lens reaches 2e-15 of the image's longer side,
+which is 1e-12 pixels for a side of 500, and 8e-12 for 4,000.
 
 ## The model
 The coefficients are OpenCV's `k1, k2, p1, p2, k3`, and each is 0 if you leave it out. For an ideal
@@ -94,4 +94,4 @@ distance to be what std's `hypot` gives.
 - That every pixel inside the image and the fold gets an answer. The proofs would allow
   `:no_convergence` for all of them. It's tested on a whole frame, and on random lenses, focal
   lengths, principal points and image sizes, at tolerances from 1e-12 of the longer side to 100 pixels.
-- The default tolerance, and the finest one, for images from 500 to 16,000 pixels wide.
+- The default tolerance, and the finest one, for images with a longer side of 500 to 16,000 pixels.

@@ -234,9 +234,10 @@ test "a lens that never folds has an infinite fold radius" {
   expect Inverter(webcam, 752, 480).fold_radius() == F64.infinity()
 }
 
-test "an ordinary lens reaches a tolerance of 2e-15 of the image's width, but not 1e-16" {
-  (width, height) = each((500, 375), (1920, 1080), (3840, 2160), (16_000, 9000))
-  zoom = F64(width) / 752.0
+test "an ordinary lens reaches a tolerance of 2e-15 of the image's longer side, but not 1e-16" {
+  (width, height) = each((500, 375), (1920, 1080), (3840, 2160), (16_000, 9000), (100, 4000))
+  longer_side = F64(max(width, height))
+  zoom = longer_side / 752.0
   camera = Calibration {
     ..webcam,
     fx: webcam.fx * zoom,
@@ -247,10 +248,10 @@ test "an ordinary lens reaches a tolerance of 2e-15 of the image's width, but no
   }
 
   pixels = List.filled_by(41 * 41, i => at(F64(i % 41 * width), F64(i / 41 * height)) / 40.0)
-  fine = Inverter(camera, width, height, 2e-15 * F64(width))
+  fine = Inverter(camera, width, height, 2e-15 * longer_side)
   for pixel in pixels { fine.expect_answer(pixel) }
 
-  too_fine = Inverter(camera, width, height, 1e-16 * F64(width))
+  too_fine = Inverter(camera, width, height, 1e-16 * longer_side)
   expect too_fine.undistort_all(pixels).has(:refused(:no_convergence))
 }
 
