@@ -70,11 +70,11 @@ distance to be what std's `hypot` gives.
 - A pixel is refused as outside the image exactly when it is.
 - A pixel in the image is refused as beyond the fold exactly when it's outside the fold's outline.
   That's given by a formula of the inverter's own calibration and `fold_radius()`.
-- A finite fold radius is a radius where the calibration's slope changes sign, to the last float, on
-  the side where its tangential terms pull inward. This leaves out tangential terms so strong there
-  that the lens could fold first on another side, which a real lens's aren't.
+- A finite fold radius is either where the calibration's slope turns negative, to the last float, on
+  the side where its tangential terms pull inward, or a radius where those terms outweigh the radial
+  ones. Even a real lens can have a radius of the second kind, past its fold.
 - A lens whose slope on that side ends up negative, as with a negative `k1` alone, has a finite fold
-  radius.
+  radius, and it's no farther out than a place where the slope turns negative.
 - The flag is set if (0, 0), (width, 0), (0, height) or (width, height) would be refused as beyond the
   fold, and it's never set unless some pixel would be.
 - A batch has one outcome for each pixel, in order, and each is what a single call gives.

@@ -56,8 +56,13 @@ pub spec fn slopes_back_at(lens: Calibration, r: F64) -> Bool {
   (((7.0 * k3 * r * r + 5.0 * k2) * r * r + 3.0 * k1) * r + -6.0 * p2.hypot(p1)) * r + 1.0 < 0.0
 }
 
-// Whether the tangential terms are so strong at this radius that the model could fold first on some
-// other side. For a real lens they aren't.
+// Whether the slope turns negative just past this radius.
+pub spec fn turns_back_at(lens: Calibration, r: F64) -> Bool {
+  r >= 0.0 and not slopes_back_at(lens, r) and slopes_back_at(lens, next_float(r))
+}
+
+// Whether the tangential terms outweigh the radial ones at this radius, so that the model could
+// fold on some other side. Even a real lens can have such a radius, past its fold.
 pub spec fn may_fold_sideways_at(lens: Calibration, r: F64) -> Bool {
   Calibration { k1, k2, k3, p1, p2, .. } = lens
   (((10.0 * k3 * r * r + 8.0 * k2) * r * r + 6.0 * k1) * r * r + 4.0).abs()
@@ -66,7 +71,16 @@ pub spec fn may_fold_sideways_at(lens: Calibration, r: F64) -> Bool {
 
 // This doesn't say that no fold comes sooner, nor where a sideways one is. Those are only tested.
 pub spec fn is_fold_radius(lens: Calibration, r: F64) -> Bool {
-  slopes_back_at(lens, r) != slopes_back_at(lens, next_float(r)) or may_fold_sideways_at(lens, r)
+  turns_back_at(lens, r) or may_fold_sideways_at(lens, r)
+}
+
+// Whether a lens whose slope ends up negative turns back at this radius or farther out.
+pub spec fn stops_before_turning_back(lens: Calibration, radius: F64) -> Bool {
+  if slopes_back_at(lens, F64.max_value()) {
+    any r: F64 { r.is_finite() and radius <= r and turns_back_at(lens, r) }
+  } else {
+    true
+  }
 }
 
 // Whether a distorted pixel is beyond the fold. The radius is infinite for a lens with none.

@@ -17,7 +17,8 @@
 import ./bisection
 import ./calibration { Calibration }
 import ./definitions {
-  is_fold_radius, is_within_outline, may_fold_sideways_at, next_float, slopes_back_at,
+  is_fold_radius, is_within_outline, may_fold_sideways_at, slopes_back_at,
+  stops_before_turning_back, turns_back_at,
 }
 import ./point { Point }
 import ./polynomial
@@ -41,9 +42,11 @@ pub fn find(lens: Calibration) -> Circle? {
     }
   }
 
-  claim if slopes_back_at(lens, F64.max_value()) { result is not none }
+  claim stops_before_turning_back(lens, result?.radius else F64.infinity())
 
+  spec opposite = folds_opposite_q(lens)
   radius = try (folds_opposite_q(lens) + folds_at_vertex(lens)).min()
+  prove if not opposite.is_empty() { radius <= opposite[0] and turns_back_at(lens, opposite[0]) }
   circle_at(lens, radius)
 }
 
@@ -102,10 +105,9 @@ fn circle_at(lens: Calibration, r: F64) -> Circle {
 // At c = -1 the determinant is (A - 6 t) (R - 2 t). The second factor is the mean of A - 4 t from
 // the center out to r, so the first one always reaches zero sooner.
 fn folds_opposite_q(lens: Calibration) -> List<F64> {
-  claim every r in result {
-    r.is_finite() and slopes_back_at(lens, r) != slopes_back_at(lens, next_float(r))
-  }
-
+  claim every r in result { r.is_finite() }
+  claim if not result.is_empty() { turns_back_at(lens, result[0]) }
+  claim every r in result { result[0] < r or identical(result[0], r) }
   claim if slopes_back_at(lens, F64.max_value()) { not result.is_empty() }
 
   q = tangential(lens).length()

@@ -30,12 +30,15 @@ pub fn sign_changes(coefficients: [F64]) -> List<F64> {
   claim are_rising(result)
   claim every x in result { changes_sign_at(coefficients, x) }
   claim if result.is_empty() { ends_as_it_starts(coefficients) }
+  claim first_leaves_starting_sign(coefficients, result)
 
   var changes = List<F64>()
   for order in reverse 0..coefficients.size {
     invariant if order == 0 {
       every x in changes { changes_sign_at(coefficients, x) }
     }
+
+    invariant if order == 0 { first_leaves_starting_sign(coefficients, changes) }
 
     changes = sign_changes_between(derivative(coefficients, order), changes)
   }
@@ -50,6 +53,7 @@ fn sign_changes_between(coefficients: [F64], turning_points: [F64]) -> List<F64>
   claim are_rising(result)
   claim every x in result { changes_sign_at(coefficients, x) }
   claim if result.is_empty() { ends_as_it_starts(coefficients) }
+  claim first_leaves_starting_sign(coefficients, result)
 
   var changes = List<F64>(), low = 0.0
   for i, high in turning_points + [F64.max_value()] {
@@ -64,6 +68,7 @@ fn sign_changes_between(coefficients: [F64], turning_points: [F64]) -> List<F64>
       },
     )
     invariant are_rising(changes)
+    invariant first_leaves_starting_sign(coefficients, changes)
     invariant every x in changes {
       x.ordered_bits() <= low.ordered_bits() and changes_sign_at(coefficients, x)
     }
@@ -107,6 +112,11 @@ spec fn changes_sign_at(coefficients: [F64], x: F64) -> Bool {
 
 spec fn ends_as_it_starts(coefficients: [F64]) -> Bool {
   (evaluate(coefficients, 0.0) < 0.0) == (evaluate(coefficients, F64.max_value()) < 0.0)
+}
+
+spec fn first_leaves_starting_sign(coefficients: [F64], changes: [F64]) -> Bool {
+  changes.is_empty()
+    or (evaluate(coefficients, changes[0]) < 0.0) == (evaluate(coefficients, 0.0) < 0.0)
 }
 
 spec fn are_rising(xs: [F64]) -> Bool {

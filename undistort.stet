@@ -6,7 +6,8 @@ must not panic
 
 import ./calibration
 import ./definitions {
-  distance, distorted, is_finite, is_fold_radius, is_past_fold, radius_of, slopes_back_at,
+  distance, distorted, is_finite, is_fold_radius, is_past_fold, radius_of,
+  stops_before_turning_back,
 }
 import ./fold { Circle }
 import ./newton
@@ -189,7 +190,7 @@ fn is_beyond(fold_circle: Circle?, calibration: Calibration, pixel: Point) -> Bo
 // coordinates. It's infinite if the model never folds.
 pub fn Inverter.fold_radius(self) -> F64 {
   claim result == F64.infinity() or is_fold_radius(@calibration, result)
-  claim if slopes_back_at(@calibration, F64.max_value()) { result.is_finite() }
+  claim stops_before_turning_back(@calibration, result)
 
   @fold?.radius else F64.infinity()
 }
