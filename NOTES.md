@@ -8,6 +8,10 @@
   as in the usual five-number calibration. Rational, thin-prism and skew terms aren't modeled.
 - **Is a flagged calibration still usable?** It's taken to be, since SPEC.md also has pixels past the
   fold refused one by one. So the flag is a field of the inverter, and not a failure to build it.
+- **Should rule 6 hold when rounding the solution misses the tolerance?** The pixel is then refused
+  as `:no_convergence`, though another float might land within it. At the default tolerance, that
+  starts when one focal length is about a billion times the other. Answering would take a search
+  among the floats nearby.
 
 ## Rules that must always hold
 1. A point that I get back, when distorted again, lands within the tolerance of my pixel.
@@ -22,6 +26,7 @@
 ## Other rules
 - An inverter needs finite focal lengths above 0, a finite principal point, a width and a height of
   at least 1, and a finite tolerance above 0. The principal point may be outside the image.
+- A width or a height above 2^53 is rounded to the nearest float.
 - A coefficient beyond ±1e100 is rejected, since finding the fold could overflow.
 - The first fold counts, even if the model becomes one-to-one again farther out.
 - Tangential terms make the model fold sooner in some directions than in others. The fold radius is
