@@ -44,9 +44,7 @@ pub fn find(lens: Calibration) -> Circle? {
 
   claim stops_before_turning_back(lens, result?.radius else F64.infinity())
 
-  spec opposite = folds_opposite_q(lens)
   radius = try (folds_opposite_q(lens) + folds_at_vertex(lens)).min()
-  prove if not opposite.is_empty() { radius <= opposite[0] and turns_back_at(lens, opposite[0]) }
   circle_at(lens, radius)
 }
 

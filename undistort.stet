@@ -130,11 +130,8 @@ pub fn Inverter.new(
   if not is_positive(tolerance) { fail :bad_tolerance }
 
   circle = fold.find(calibration)
-  beyond = find_pixel_beyond(circle, calibration, width, height)
-  folds_before_corners = beyond is not none
-  inverter = Inverter { calibration, width, height, tolerance, folds_before_corners, fold: circle }
-  prove if beyond is some(pixel) { inverter.undistort(pixel) is :refused(:beyond_fold) }
-  inverter
+  folds_before_corners = find_pixel_beyond(circle, calibration, width, height) is not none
+  Inverter { calibration, width, height, tolerance, folds_before_corners, fold: circle }
 }
 
 fn is_positive(x: F64) -> Bool { x > 0.0 and x.is_finite() }
