@@ -1,17 +1,7 @@
 # Notes
 
 ## Open questions
-- **Where does the image rectangle end?** SPEC.md doesn't say. It runs from (0, 0) to (width, height),
-  edges included. A caller who puts pixel centers on whole numbers loses the half pixel left of
-  and above the first ones, and gains one at the far edges.
-- **Which coefficients?** SPEC.md gives no count. There are three radial and two tangential ones,
-  as in the usual five-number calibration. Rational, thin-prism and skew terms aren't modeled.
-- **Is a flagged calibration still usable?** It's taken to be, since SPEC.md also has pixels past the
-  fold refused one by one. So the flag is a field of the inverter, and not a failure to build it.
-- **Should rule 6 hold when rounding the solution misses the tolerance?** The pixel is then refused
-  as `:no_convergence`, though another float might land within it. At the default tolerance, that
-  starts when one focal length is about a billion times the other. Answering would take a search
-  among the floats nearby.
+None.
 
 ## Rules that must always hold
 1. A point that I get back, when distorted again, lands within the tolerance of my pixel.
@@ -20,8 +10,12 @@
 4. A batch gives me one result for each pixel, in my order, and each is what a single call gives.
 5. If any of my image is beyond the fold, at a corner or between two, I'm told when I build the
    inverter.
-6. A pixel that's in the image and inside the fold gets its answer, unless floating point can't
-   reach the tolerance.
+6. A pixel that's in the image and inside the fold gets its answer, unless rounding the solution to
+   floats misses the tolerance.
+7. A projected pixel is in the image, and never comes from behind the camera or beyond the fold.
+8. A filled view has no blank, and a whole view cuts off no ray that projects.
+9. A position that a view gives me is inside the fold and, distorted again, lands within the
+   tolerance of my pixel.
 
 ## Other rules
 - An inverter needs finite focal lengths above 0, a finite principal point, a width and a height of
@@ -32,3 +26,9 @@
 - Tangential terms make the model fold sooner in some directions than in others. The fold radius is
   the soonest, and it holds in every direction.
 - A pixel within rounding error of the fold may be answered or refused.
+- A view's focal lengths, principal point and size are held to the same ranges as an inverter's.
+- Projecting allows no tolerance at the image's edges. So the answer for a pixel on an edge may be
+  refused as outside the image when it's projected again.
+- A pixel overflows if any step of the model does, so a ray over about 1e154 from the axis never
+  projects, even with no distortion.
+- Fitting reports a bad size first, then a principal point that isn't strictly inside the image.
