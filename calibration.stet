@@ -1,6 +1,6 @@
 // The radial-tangential (Brown-Conrady) model, which maps ideal points to distorted ones.
 
-import ./definitions { distorted, is_finite, normalized }
+import ./definitions { distorted, distorted_ray, is_finite, normalized }
 import ./point { Point }
 
 // The focal lengths and the principal point are in pixels. The coefficients have the names and the
@@ -22,8 +22,15 @@ pub fn Calibration.distort(self, ideal: Point) -> Point {
   claim identical(result, distorted(self, ideal))
   claim if is_finite(result) { is_finite(ideal) }
 
-  point = @normalize(ideal)
-  (x, y) = @distort_normalized(point.x, point.y)
+  @distort_ray(@normalize(ideal))
+}
+
+// Returns the pixel at which the camera sees the ray (x, y, 1).
+internal fn Calibration.distort_ray(self, ray: Point) -> Point {
+  claim identical(result, distorted_ray(self, ray))
+  claim if is_finite(result) { is_finite(ray) }
+
+  (x, y) = @distort_normalized(ray.x, ray.y)
   @to_pixel(Point { x, y })
 }
 

@@ -21,10 +21,18 @@ pub spec fn radius_of(lens: Calibration, pixel: Point) -> F64 {
   x.hypot(y)
 }
 
-// The model in README.md, grouped so that it rounds as the code does.
+pub spec fn is_in_rectangle(width: Int, height: Int, pixel: Point) -> Bool {
+  pixel.x >= 0.0 and pixel.x <= F64(width) and pixel.y >= 0.0 and pixel.y <= F64(height)
+}
+
 pub spec fn distorted(lens: Calibration, ideal: Point) -> Point {
+  distorted_ray(lens, normalized(lens, ideal))
+}
+
+// The model in README.md, grouped so that it rounds as the code does.
+pub spec fn distorted_ray(lens: Calibration, ray: Point) -> Point {
   Calibration { fx, fy, cx, cy, k1, k2, p1, p2, k3 } = lens
-  Point { x, y } = normalized(lens, ideal)
+  Point { x, y } = ray
   r2 = x * x + y * y
   radial = 1.0 + r2 * (k1 + r2 * (k2 + r2 * k3))
   Point {

@@ -4,6 +4,7 @@ import math { tau }
 import random { Rng }
 import ./calibration { Calibration }
 import ./point { Point }
+import ./projection { Projection }
 
 // With this camera, pixels and normalized coordinates are the same.
 pub const unit_camera = Calibration { fx: 1.0, fy: 1.0, cx: 0.0, cy: 0.0 }
@@ -13,6 +14,10 @@ pub const off_axis_lens = Calibration { ..unit_camera, k1: 3.41, k2: -1.57, k3: 
 
 // A lens that folds on that line, with a dent in its outline there.
 pub const dented_lens = Calibration { ..unit_camera, k1: 2.25, k2: -0.6, p2: 0.83 }
+
+// The barrel lens of the README, without its tangential term. At 640 by 480, it folds before the
+// corners, at a radius of 1.05409.
+pub const camera_a = Calibration { fx: 500.0, fy: 500.0, cx: 320.0, cy: 240.0, k1: -0.3 }
 
 // How strong the tangential terms are. Real lenses have slight ones.
 pub table Tangential | limit: F64 {
@@ -103,4 +108,10 @@ pub fn is_inside(outline: [Point], point: Point) -> Bool {
   }
 
   crossings % 2 == 1
+}
+
+pub fn at(x: F64, y: F64) -> Point { Point { x, y } }
+
+pub fn lands_at(projection: Projection, x: F64, y: F64) -> Bool {
+  projection is :distorted(pixel) and (pixel - at(x, y)).length() <= 1e-5
 }

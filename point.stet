@@ -1,4 +1,4 @@
-// Points in a plane, with componentwise arithmetic.
+// Points in a plane, with componentwise arithmetic, and points in space.
 
 pub data Point { x: F64, y: F64 }
 pub Point is vector
@@ -18,3 +18,6 @@ pub fn Point.length(self) -> F64 {
 
   @x.hypot(@y)
 }
+
+// A point in the camera's frame. x and y run as the image's do, and z runs ahead along the axis.
+pub data Point3 { x: F64, y: F64, z: F64 }

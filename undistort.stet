@@ -1,4 +1,4 @@
-// Turns the distorted pixel positions of a calibrated camera into ideal ones.
+// Turns the distorted pixel positions of a calibrated camera into ideal ones, and back.
 
 pub module
 
@@ -6,15 +6,19 @@ must not panic
 
 import ./calibration
 import ./definitions {
-  distance, distorted, is_finite, is_fold_radius, is_past_fold, radius_of,
+  distance, distorted, is_finite, is_fold_radius, is_in_rectangle, is_past_fold, radius_of,
   stops_before_turning_back,
 }
 import ./fold { Circle }
 import ./newton
 import ./point
+import ./projection
 
 pub type Calibration = calibration.Calibration
 pub type Point = point.Point
+pub type Point3 = point.Point3
+pub type Projection = projection.Projection
+pub type ProjectionRefusal = projection.ProjectionRefusal
 
 // In pixels.
 pub const default_tolerance = 1e-6
@@ -226,8 +230,61 @@ pub fn Inverter.undistort_all(self, pixels: [Point]) -> List<Outcome> {
   pixels.map(pixel => @undistort(pixel))
 }
 
+// Returns the pixel at which the camera sees an ideal pixel, or the reason that it doesn't.
+pub fn Inverter.project(self, ideal: Point) -> Projection {
+  claim terminates
+  claim projection.is_right_for_position(self, @calibration, ideal, result)
+
+  // The harm to rule out is a point that's out of sight being drawn in the picture.
+  claim if result is :distorted(pixel) {
+    is_in_rectangle(@width, @height, pixel) and radius_of(@calibration, ideal) <= @fold_radius()
+  }
+
+  projection.of_position(self, @calibration, ideal)
+}
+
+// Returns one projection for each ideal pixel, in the same order.
+pub fn Inverter.project_all(self, ideals: [Point]) -> List<Projection> {
+  claim terminates
+  claim result.size == ideals.size
+  claim every i, ideal in ideals { identical(result[i], @project(ideal)) }
+
+  ideals.map(ideal => @project(ideal))
+}
+
+// Returns the pixel at which the camera sees a point in its frame, or the reason that it doesn't.
+pub fn Inverter.project_point(self, location: Point3) -> Projection {
+  spec ray = Point { x: location.x / location.z, y: location.y / location.z }
+
+  claim terminates
+  claim if not (location.x.is_finite() and location.y.is_finite() and location.z.is_finite()) {
+    result is :refused(:outside_image)
+  } else if location.z <= 0.0 {
+    result is :refused(:behind_camera)
+  } else {
+    projection.is_right_for_ray(self, ray, result)
+  }
+
+  claim if result is :distorted(pixel) {
+    is_in_rectangle(@width, @height, pixel)
+      and location.z > 0.0
+      and ray.x.hypot(ray.y) <= @fold_radius()
+  }
+
+  projection.of_point(self, location)
+}
+
+// Returns one projection for each point, in the same order.
+pub fn Inverter.project_points(self, locations: [Point3]) -> List<Projection> {
+  claim terminates
+  claim result.size == locations.size
+  claim every i, location in locations { identical(result[i], @project_point(location)) }
+
+  locations.map(location => @project_point(location))
+}
+
 // This is false for a NaN.
-fn Inverter.is_in_image(self, pixel: Point) -> Bool {
+internal fn Inverter.is_in_image(self, pixel: Point) -> Bool {
   0.0 <= pixel.x <= F64(@width) and 0.0 <= pixel.y <= F64(@height)
 }
 

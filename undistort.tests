@@ -1,7 +1,7 @@
 import math { tau }
 import random { Rng }
 import ./lenses {
-  Tangential, at_any_scale, circle, dented_lens, is_inside, lens_of_any_strength, off_axis_lens,
+  Tangential, at, at_any_scale, circle, dented_lens, is_inside, lens_of_any_strength, off_axis_lens,
   random_camera, random_lens, rescaled, toward, unit_camera, within,
 }
 
@@ -21,8 +21,6 @@ const webcam = Calibration {
   p2: -0.0011,
   k3: 0.001,
 }
-
-fn at(x: F64, y: F64) -> Point { Point { x, y } }
 
 fn Inverter.ideal_of(self, pixel: Point) -> Point {
   match @undistort(pixel) {
