@@ -13,12 +13,14 @@ import ./fold { Circle }
 import ./newton
 import ./point
 import ./projection
+import ./view
 
 pub type Calibration = calibration.Calibration
 pub type Point = point.Point
 pub type Point3 = point.Point3
 pub type Projection = projection.Projection
 pub type ProjectionRefusal = projection.ProjectionRefusal
+pub type View = view.View
 
 // In pixels.
 pub const default_tolerance = 1e-6
@@ -27,7 +29,7 @@ pub const default_tolerance = 1e-6
 const max_coefficient = 1e100
 
 // An ideal point is a pixel of a camera with the same focal lengths and principal point, and no
-// distortion. It may lie outside the image.
+// distortion. From a view, it's a position in that view. It may lie outside the image or the view.
 pub type Outcome = ideal(Point) | refused(Refusal)
 
 pub type Refusal = outside_image | beyond_fold | no_convergence
@@ -126,16 +128,20 @@ pub fn Inverter.new(
     }
   }
 
-  Calibration { fx, fy, cx, cy, k1, k2, p1, p2, k3 } = calibration
-  if not (is_positive(fx) and is_positive(fy)) { fail :bad_focal_length }
-  if not (cx.is_finite() and cy.is_finite()) { fail :bad_principal_point }
-  if not [k1, k2, p1, p2, k3].all(k => k.abs() <= max_coefficient) { fail :bad_coefficient }
-  if width < 1 or height < 1 { fail :bad_image_size }
+  check_camera(calibration, width, height)
   if not is_positive(tolerance) { fail :bad_tolerance }
 
   circle = fold.find(calibration)
   folds_before_corners = find_pixel_beyond(circle, calibration, width, height) is not none
   Inverter { calibration, width, height, tolerance, folds_before_corners, fold: circle }
+}
+
+internal fn check_camera(camera: Calibration, width: Int, height: Int) fails SetupError {
+  Calibration { fx, fy, cx, cy, k1, k2, p1, p2, k3 } = camera
+  if not (is_positive(fx) and is_positive(fy)) { fail :bad_focal_length }
+  if not (cx.is_finite() and cy.is_finite()) { fail :bad_principal_point }
+  if not [k1, k2, p1, p2, k3].all(k => k.abs() <= max_coefficient) { fail :bad_coefficient }
+  if width < 1 or height < 1 { fail :bad_image_size }
 }
 
 fn is_positive(x: F64) -> Bool { x > 0.0 and x.is_finite() }
@@ -214,10 +220,15 @@ pub fn Inverter.undistort(self, pixel: Point) -> Outcome {
   // Even if the test of the pixel were wrong, no answer would come from the far side of the fold.
   claim if result is :ideal(ideal) { radius_of(@calibration, ideal) <= @fold_radius() }
 
+  @undistort_into(@calibration, pixel)
+}
+
+// Undistorts a pixel to a position in `camera`, whose coefficients are ignored.
+internal fn Inverter.undistort_into(self, camera: Calibration, pixel: Point) -> Outcome {
   if not @is_in_image(pixel) { return :refused(:outside_image) }
   if is_beyond(@fold, @calibration, pixel) { return :refused(:beyond_fold) }
 
-  ideal = @solve(pixel) else return :refused(:no_convergence)
+  ideal = @solve(camera, pixel) else return :refused(:no_convergence)
   :ideal(ideal)
 }
 
@@ -288,27 +299,29 @@ internal fn Inverter.is_in_image(self, pixel: Point) -> Bool {
   0.0 <= pixel.x <= F64(@width) and 0.0 <= pixel.y <= F64(@height)
 }
 
-fn Inverter.solve(self, pixel: Point) -> Point? {
-  if @solve_from(Point { x: 0.0, y: 0.0 }, pixel) is some(ideal) { return ideal }
+fn Inverter.solve(self, camera: Calibration, pixel: Point) -> Point? {
+  if @solve_from(camera, Point { x: 0.0, y: 0.0 }, pixel) is some(ideal) { return ideal }
 
   // Very strong tangential terms can dent the distorted fold circle, so that the way from the
   // center runs into it. Then Newton's method needs a start that's already past the dent. It also
   // needs a close start if the focal lengths or the coefficients are of an extreme size.
-  @solve_from(fold.locate(@calibration, @fold_radius(), @calibration.normalize(pixel)), pixel)
+  start = fold.locate(@calibration, @fold_radius(), @calibration.normalize(pixel))
+  @solve_from(camera, start, pixel)
 }
 
 // Runs Newton's method from a normalized point, and checks its answer just as a caller would.
-fn Inverter.solve_from(self, start: Point, pixel: Point) -> Point? {
+fn Inverter.solve_from(self, camera: Calibration, start: Point, pixel: Point) -> Point? {
   claim if result is some(ideal) { is_finite(ideal) }
 
   // Aiming at half of the tolerance leaves room for rounding on the way back to pixels.
   aim = @tolerance / 2.0 / max(@calibration.fx, @calibration.fy)
   found = newton.solve(@calibration, @calibration.normalize(pixel), start, @fold_radius(), aim)
-  ideal = @calibration.to_pixel(found)
-  lands_on_pixel = (@calibration.distort(ideal) - pixel).length() <= @tolerance
+  ideal = camera.to_pixel(found)
+  ray = camera.normalize(ideal)
+  lands_on_pixel = (@calibration.distort_ray(ray) - pixel).length() <= @tolerance
 
   // This step makes the proof quick.
-  prove if lands_on_pixel { is_finite(@calibration.distort(ideal) - pixel) }
-  is_inside_fold = @calibration.normalize(ideal).length() <= @fold_radius()
+  prove if lands_on_pixel { is_finite(@calibration.distort_ray(ray) - pixel) }
+  is_inside_fold = ray.length() <= @fold_radius()
   if lands_on_pixel and is_inside_fold { ideal } else { none }
 }

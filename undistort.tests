@@ -158,7 +158,8 @@ test "a real lens needs no restart, even next to the fold" (seed: Int) {
   camera = inverter.calibration
   for part in [0.3, 0.9, 0.9999] {
     for ray in circle(inverter.fold_radius() * part, 11) {
-      expect inverter.solve_from(at(0.0, 0.0), camera.distort(camera.to_pixel(ray))) is not none
+      pixel = camera.distort(camera.to_pixel(ray))
+      expect inverter.solve_from(camera, at(0.0, 0.0), pixel) is not none
     }
   }
 }

@@ -1,0 +1,91 @@
+// Cameras without distortion, which look along the same axis as an inverter's.
+
+import ./calibration { Calibration }
+import ./definitions {
+  distance, distorted_ray, is_finite, is_in_rectangle, is_past_fold, normalized, radius_of,
+}
+import ./point { Point }
+import ./projection { Projection }
+import ./undistort { Inverter, Outcome, SetupError }
+
+// A view's rectangle runs from (0, 0) to (width, height), edges included.
+pub type View {
+  pub readonly inverter: Inverter,
+  // The view's own focal lengths and principal point. Its coefficients are all 0.
+  pub readonly camera: Calibration,
+  pub readonly width: Int,
+  pub readonly height: Int,
+}
+
+pub fn View.new(
+  inverter: Inverter,
+  fx: F64,
+  fy: F64,
+  cx: F64,
+  cy: F64,
+  width: Int,
+  height: Int,
+) -> View fails SetupError {
+  spec has_focal_lengths = fx.is_finite() and fx > 0.0 and fy.is_finite() and fy > 0.0
+  spec has_principal_point = cx.is_finite() and cy.is_finite()
+  spec has_size = width > 0 and height > 0
+
+  claim terminates
+  claim succeeds == (has_focal_lengths and has_principal_point and has_size)
+  claim if fails :bad_focal_length { not has_focal_lengths }
+  claim if fails :bad_principal_point { not has_principal_point }
+  claim if fails :bad_image_size { not has_size }
+  claim not (fails :bad_coefficient) and not (fails :bad_tolerance)
+  claim if succeeds {
+    identical(result.inverter, inverter)
+      and identical(result.camera, Calibration { fx, fy, cx, cy })
+      and (result.width, result.height) == (width, height)
+  }
+
+  camera = Calibration { fx, fy, cx, cy }
+  undistort.check_camera(camera, width, height)
+  View { inverter, camera, width, height }
+}
+
+// Returns the distorted pixel on a position's ray, or the reason that there's none. The position
+// may be outside the view's rectangle.
+pub fn View.project(self, position: Point) -> Projection {
+  claim terminates
+  claim projection.is_right_for_position(@inverter, @camera, position, result)
+  claim if result is :distorted(pixel) {
+    is_in_rectangle(@inverter.width, @inverter.height, pixel)
+      and radius_of(@camera, position) <= @inverter.fold_radius()
+  }
+
+  projection.of_position(@inverter, @camera, position)
+}
+
+// Returns the position at which the view sees a distorted pixel, or the reason that there's none.
+// The position may be outside the view's rectangle.
+pub fn View.undistort(self, pixel: Point) -> Outcome {
+  spec lens = @inverter.calibration
+  spec in_image = is_in_rectangle(@inverter.width, @inverter.height, pixel)
+  spec past_fold = is_past_fold(lens, @inverter.fold_radius(), pixel)
+
+  claim terminates
+  claim (result is :refused(:outside_image)) == not in_image
+  claim (result is :refused(:beyond_fold)) == (in_image and past_fold)
+  claim if result is :ideal(position) {
+    distance(distorted_ray(lens, normalized(@camera, position)), pixel) <= @inverter.tolerance
+  }
+
+  claim if result is :ideal(position) {
+    is_finite(position) and radius_of(@camera, position) <= @inverter.fold_radius()
+  }
+
+  @inverter.undistort_into(@camera, pixel)
+}
+
+// Returns one outcome for each pixel, in the same order.
+pub fn View.undistort_all(self, pixels: [Point]) -> List<Outcome> {
+  claim terminates
+  claim result.size == pixels.size
+  claim every i, pixel in pixels { identical(result[i], @undistort(pixel)) }
+
+  pixels.map(pixel => @undistort(pixel))
+}

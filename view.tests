@@ -1,0 +1,79 @@
+import random
+import ./lenses { Tangential, at, at_any_scale, camera_a, lands_at, random_camera, within }
+
+fn inverter_a() -> Inverter { Inverter(camera_a, 640, 480) }
+
+fn half_size_view() -> View { View(inverter_a(), 250.0, 250.0, 160.0, 120.0, 320, 240) }
+
+fn is_at(outcome: Outcome, x: F64, y: F64) -> Bool {
+  outcome is :ideal(position) and (position - at(x, y)).length() <= 1e-5
+}
+
+test "a view's numbers can be read back" {
+  view = View(inverter_a(), fx: 1.0, fy: 2.0, cx: -3.0, cy: 4.0, width: 5, height: 6)
+  expect view.camera == Calibration { fx: 1.0, fy: 2.0, cx: -3.0, cy: 4.0 }
+  expect (view.width, view.height) == (5, 6)
+}
+
+test "a view that makes no sense is rejected, with the reason" {
+  inverter = inverter_a()
+  for bad in [0.0, -1.0, F64.nan(), F64.infinity()] {
+    expect View(inverter, bad, 1.0, 0.0, 0.0, 1, 1) fails :bad_focal_length
+    expect View(inverter, 1.0, bad, 0.0, 0.0, 1, 1) fails :bad_focal_length
+  }
+
+  for bad in [F64.nan(), -F64.infinity()] {
+    expect View(inverter, 1.0, 1.0, bad, 0.0, 1, 1) fails :bad_principal_point
+    expect View(inverter, 1.0, 1.0, 0.0, bad, 1, 1) fails :bad_principal_point
+  }
+
+  expect View(inverter, 1.0, 1.0, 0.0, 0.0, 0, 1) fails :bad_image_size
+  expect View(inverter, 1.0, 1.0, 0.0, 0.0, 1, -1) fails :bad_image_size
+}
+
+test "a view undistorts to its own positions, even outside its rectangle" {
+  view = half_size_view()
+  pixels = [at(508.0, 334.0), at(624.6875, 138.4375), at(0.0, 0.0), at(-1.0, 240.0)]
+  outcomes = view.undistort_all(pixels)
+  expect is_at(outcomes[0], 260.0, 170.0)
+  expect is_at(outcomes[1], 347.5, 57.5)
+  expect outcomes[2..] == [:refused(:beyond_fold), :refused(:outside_image)]
+  expect view.undistort_all([]) == []
+}
+
+test "a view projects its own positions, even outside its rectangle" {
+  view = half_size_view()
+  expect lands_at(view.project(at(347.5, 57.5)), 624.6875, 138.4375)
+  expect view.project(at(610.0, 120.0)) == :refused(:beyond_fold)
+  expect view.project(at(160.0, 270.0)) == :refused(:outside_image)
+  expect view.project(at(each(F64.nan(), F64.infinity()), 120.0)) == :refused(:outside_image)
+}
+
+test "a pixel is refused if the view's positions are too coarse to reach the tolerance" {
+  // Floats near 160 are 3e-14 apart, which this view makes 0.014 distorted pixels.
+  view = View(inverter_a(), 1e-9, 1e-9, 160.0, 120.0, 320, 240)
+  expect view.undistort(at(508.0, 334.0)) == :refused(:no_convergence)
+}
+
+test "any view refuses what its inverter does, and counts the tolerance in distorted pixels" (
+  seed: Int,
+  strength: Tangential,
+) {
+  var rng = random.new(seed)
+  size = at(640.0, 480.0)
+  tolerance = at_any_scale(edit rng, 1e-6, 1.0)
+  inverter = Inverter(random_camera(edit rng, strength, size), 640, 480, tolerance)
+  (fx, fy) = (at_any_scale(edit rng, 1.0, 1e9), at_any_scale(edit rng, 1.0, 1e9))
+  view = View(inverter, fx, fy, within(edit rng, 500.0), within(edit rng, 500.0), 320, 240)
+  for _ in 0..20 {
+    pixel = size * at(rng.float() * 1.1, rng.float())
+    match view.undistort(pixel) {
+      :ideal(position) => {
+        ray = view.camera.normalize(position)
+        expect ray.length() <= inverter.fold_radius()
+        expect (inverter.calibration.distort_ray(ray) - pixel).length() <= tolerance
+      }
+      :refused(reason) => expect inverter.undistort(pixel) == :refused(reason)
+    }
+  }
+}
