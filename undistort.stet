@@ -21,6 +21,7 @@ pub type Point3 = point.Point3
 pub type Projection = projection.Projection
 pub type ProjectionRefusal = projection.ProjectionRefusal
 pub type View = view.View
+pub type TableError = view.TableError
 
 // In pixels.
 pub const default_tolerance = 1e-6

@@ -8,6 +8,16 @@ import ./point { Point }
 import ./projection { Projection }
 import ./undistort { Inverter, Outcome, SetupError }
 
+const max_table_entries = 100_000_000
+
+pub type TableError = too_many_entries
+
+pub TableError is Shown {
+  fn text(self) -> Text {
+    "a table can't have over {max_table_entries.with_commas()} entries"
+  }
+}
+
 // A view's rectangle runs from (0, 0) to (width, height), edges included.
 pub type View {
   pub readonly inverter: Inverter,
@@ -16,6 +26,7 @@ pub type View {
   pub readonly width: Int,
   pub readonly height: Int,
 }
+  claim @width > 0 and @height > 0
 
 pub fn View.new(
   inverter: Inverter,
@@ -88,4 +99,27 @@ pub fn View.undistort_all(self, pixels: [Point]) -> List<Outcome> {
   claim every i, pixel in pixels { identical(result[i], @undistort(pixel)) }
 
   pixels.map(pixel => @undistort(pixel))
+}
+
+// Returns the projection of each of the view's pixel centers, row by row from the top left.
+pub fn View.resampling_table(self) -> List<Projection> fails TableError {
+  claim terminates
+  claim fails == (@width * @height > 100_000_000)
+  claim if succeeds { result.size == @width * @height }
+  claim if succeeds {
+    every row in 0..@height {
+      every column in 0..@width {
+        identical(result[row * @width + column], @project(Point {
+          x: F64(column) + 0.5,
+          y: F64(row) + 0.5,
+        }))
+      }
+    }
+  }
+
+  if @width > max_table_entries / @height { fail :too_many_entries }
+
+  List.filled_by(@width * @height, i => {
+    @project(Point { x: F64(i % @width) + 0.5, y: F64(i / @width) + 0.5 })
+  })
 }

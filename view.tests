@@ -77,3 +77,25 @@ test "any view refuses what its inverter does, and counts the tolerance in disto
     }
   }
 }
+
+test "a table holds the projections of the pixel centers, row by row" {
+  entries = View(inverter_a(), 2.5, 2.0, 0.5, 0.5, 4, 2).resampling_table()
+  expect entries.size == 8
+  expect lands_at(entries[0], 320.0, 240.0) and lands_at(entries[1], 510.4, 240.0)
+  expect entries[2..4] == [:refused(:outside_image), :refused(:beyond_fold)]
+  expect lands_at(entries[4], 320.0, 471.25) and lands_at(entries[5], 495.4, 459.25)
+  expect lands_at(entries[6], 613.2, 423.25) and entries[7] == :refused(:beyond_fold)
+}
+
+test "a view that's too large for a table still projects" {
+  (width, height) = each(
+    (20_000, 20_000),
+    (100_000_001, 1),
+    (17, 5_882_353),  // One too many
+    (Int.max_value(), Int.max_value()),
+  )
+
+  view = View(inverter_a(), 250.0, 250.0, 160.0, 120.0, width, height)
+  expect view.resampling_table() fails :too_many_entries
+  expect lands_at(view.project(at(260.0, 170.0)), 508.0, 334.0)
+}
