@@ -9,6 +9,13 @@ pub fn evaluate(coefficients: [F64], x: F64) -> F64 {
   value
 }
 
+pub fn sum(a: [F64], b: [F64]) -> List<F64> {
+  var result = List.filled(max(a.size, b.size), 0.0)
+  for i, term in a { result[i] += term }
+  for i, term in b { result[i] += term }
+  result
+}
+
 pub fn product(a: [F64], b: [F64]) -> List<F64> {
   if a.is_empty() or b.is_empty() { return [] }
 

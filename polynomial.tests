@@ -12,6 +12,7 @@ fn expect_sign_changes(coefficients: [F64], expected: [F64]) {
 
 expect evaluate([1.0, 2.0, 3.0], 10.0) == 321.0
 expect product([1.0, 2.0], [3.0, 4.0, 5.0]) == [3.0, 10.0, 13.0, 10.0]
+expect sum([1.0, 2.0], [3.0, 4.0, 5.0]) == [4.0, 6.0, 5.0]
 expect product([], []) == []
 expect derivative([1.0, 1.0, 1.0, 1.0], 2) == [2.0, 6.0]
 

@@ -36,7 +36,7 @@ pub fn of_point(inverter: Inverter, point: Point3) -> Projection {
 }
 
 // A ray that has overflowed is beyond any fold. With no fold, its pixel overflows too.
-fn of_ray(inverter: Inverter, ray: Point) -> Projection {
+pub fn of_ray(inverter: Inverter, ray: Point) -> Projection {
   claim is_right_for_ray(inverter, ray, result)
 
   if not (ray.length() <= inverter.fold_radius()) { return :refused(:beyond_fold) }

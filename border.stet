@@ -1,0 +1,63 @@
+// Decides whether the rays on the border of a view's rectangle project, without sampling them.
+// Rays are in normalized coordinates.
+//
+// Along a line of rays, each coordinate of the distorted point is a polynomial. Cut where those
+// turn, an edge falls into stretches on which the pixel moves one way in x and one way in y.
+
+import ./calibration { Calibration }
+import ./point { Point }
+import ./polynomial
+import ./projection
+import ./undistort { Inverter }
+
+// The part of an edge from its point nearest the axis to a corner. Counting from there, and not
+// from a corner, keeps the precision near the axis however long the edge is.
+type HalfEdge {
+  start: Point,
+  direction: Point,  // Of length 1, at right angles to `start`
+  length: F64,
+}
+
+// Whether every ray on the border projects. The corners have to be on either side of the axis.
+pub fn all_projects(inverter: Inverter, top_left: Point, bottom_right: Point) -> Bool {
+  half_edges(top_left, bottom_right).all(edge => {
+    edge.cuts(inverter.calibration).all(along => {
+      projection.of_ray(inverter, edge.ray_at(along)) is :distorted(_)
+    })
+  })
+}
+
+fn half_edges(top_left: Point, bottom_right: Point) -> List<HalfEdge> {
+  var edges = List<HalfEdge>()
+  for x in [top_left.x, bottom_right.x] {
+    for y in [top_left.y, bottom_right.y] {
+      (across, down) = (Point { x: x.sign(), y: 0.0 }, Point { x: 0.0, y: y.sign() })
+      edges.push(HalfEdge { start: Point { x, y: 0.0 }, direction: down, length: y.abs() })
+      edges.push(HalfEdge { start: Point { x: 0.0, y }, direction: across, length: x.abs() })
+    }
+  }
+
+  edges
+}
+
+fn HalfEdge.ray_at(self, along: F64) -> Point { @start + @direction * along }
+
+// Returns how far along it the stretches begin and end, in rising order.
+fn HalfEdge.cuts(self, lens: Calibration) -> List<F64> {
+  // As in fold.stet, the model sends u to u (R + 2 q·u) + r² q.
+  q = Point { x: lens.p2, y: lens.p1 }
+  r2 = [@start.dot(@start), 0.0, 1.0]
+  var radial: List<F64> = [lens.k3]
+  for k in [lens.k2, lens.k1, 1.0] { radial = polynomial.sum(polynomial.product(radial, r2), [k]) }
+  factor = polynomial.sum(radial, [2.0 * q.dot(@start), 2.0 * q.dot(@direction)])
+
+  var cuts: List<F64> = [0.0, @length]
+  for (start, direction, pull) in [(@start.x, @direction.x, q.x), (@start.y, @direction.y, q.y)] {
+    coordinate =
+      polynomial.sum(polynomial.product([start, direction], factor), polynomial.product([pull], r2))
+    turns = polynomial.sign_changes(polynomial.derivative(coordinate, 1))
+    cuts.extend(turns.filter(along => along < @length))
+  }
+
+  cuts.sorted_by(along => along)
+}

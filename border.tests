@@ -1,0 +1,35 @@
+import random
+import ./lenses { Tangential, at, random_lens }
+
+test "between two cuts, the pixel moves one way in x and one way in y" (
+  seed: Int,
+  strength: Tangential,
+) {
+  var rng = random.new(seed)
+  lens = random_lens(edit rng, strength)
+  corners = (at(rng.float(), rng.float()) * -2.0, at(rng.float(), rng.float()) * 2.0)
+  for edge in half_edges(corners.0, corners.1) {
+    cuts = edge.cuts(lens)
+    expect cuts.first() == 0.0 and cuts.last() == edge.length
+    for i in 1..cuts.size {
+      (from, to) = (cuts[i - 1], cuts[i])
+      pixels =
+        List.filled_by(21, j => lens.distort(edge.ray_at(from + (to - from) * F64(j) / 20.0)))
+      way = pixels[20] - pixels[0]
+      for j in 1..pixels.size {
+        step = pixels[j] - pixels[j - 1]
+        expect step.x * way.x.sign() > -1e-12 and step.y * way.y.sign() > -1e-12
+      }
+    }
+  }
+}
+
+test "a border doesn't all project if it leaves the image anywhere, however briefly" {
+  // The right edge's x is 1 - (1 + y²) / 8 + y / 16, which peaks at y = 1/4, at 113/128.
+  lens = Calibration { fx: 128.0, fy: 100.0, cx: 87.0, cy: 100.0, k1: -0.125, p1: 1.0 / 32.0 }
+  (top_left, bottom_right) = (at(-0.5, -0.4), at(1.0, 0.4))
+  expect all_projects(Inverter(lens, 200, 200), top_left, bottom_right)
+
+  shifted = Calibration { ..lens, cx: 87.0 + 1e-9 }
+  expect not all_projects(Inverter(shifted, 200, 200), top_left, bottom_right)
+}
