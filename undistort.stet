@@ -9,6 +9,7 @@ import ./definitions {
   distance, distorted, is_finite, is_fold_radius, is_in_rectangle, is_past_fold, radius_of,
   stops_before_turning_back,
 }
+import ./fit
 import ./fold { Circle }
 import ./newton
 import ./point
@@ -22,6 +23,8 @@ pub type Projection = projection.Projection
 pub type ProjectionRefusal = projection.ProjectionRefusal
 pub type View = view.View
 pub type TableError = view.TableError
+pub type Fit = fit.Fit
+pub type FitError = fit.FitError
 
 // In pixels.
 pub const default_tolerance = 1e-6
@@ -293,6 +296,34 @@ pub fn Inverter.project_points(self, locations: [Point3]) -> List<Projection> {
   claim every i, location in locations { identical(result[i], @project_point(location)) }
 
   locations.map(location => @project_point(location))
+}
+
+// Returns a view of this size whose focal lengths are the calibration's times one scale, and whose
+// principal point is at the same fractions of its width and height.
+pub fn Inverter.fit_view(self, width: Int, height: Int, kind: Fit) -> View fails FitError {
+  spec lens = @calibration
+  spec has_size = width > 0 and height > 0
+  spec is_inside = 0.0 < lens.cx < F64(@width) and 0.0 < lens.cy < F64(@height)
+
+  claim terminates
+  claim (fails :bad_image_size) == not has_size
+  claim (fails :principal_point_not_inside) == (has_size and not is_inside)
+  claim if succeeds {
+    identical(result.inverter, self) and (result.width, result.height) == (width, height)
+  }
+
+  claim if succeeds {
+    identical(result.camera.cx, lens.cx * (F64(width) / F64(@width)))
+      and identical(result.camera.cy, lens.cy * (F64(height) / F64(@height)))
+  }
+
+  claim if succeeds {
+    any scale: F64 {
+      identical(result.camera.fx, lens.fx * scale) and identical(result.camera.fy, lens.fy * scale)
+    }
+  }
+
+  fit.find_view(self, width, height, kind)
 }
 
 // This is false for a NaN.

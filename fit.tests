@@ -1,0 +1,136 @@
+import random { Rng }
+import ./lenses { Tangential, at, at_any_scale, camera_a, random_lens }
+
+const pinhole = Calibration { ..camera_a, k1: 0.0 }
+
+const off_center = Calibration { fx: 500.0, fy: 400.0, cx: 300.0, cy: 200.0 }
+
+const action_camera = Calibration {
+  fx: 870.0,
+  fy: 872.0,
+  cx: 958.0,
+  cy: 545.0,
+  k1: -0.26,
+  k2: 0.095,
+  p1: 0.0003,
+  p2: -0.0002,
+  k3: -0.018,
+}
+
+fn scale_of(view: View) -> F64 {
+  lens = view.inverter.calibration
+  scale = view.camera.fx / lens.fx
+  expect (view.camera.fy / lens.fy).is_near(scale, scale * 1e-15)
+  scale
+}
+
+fn expect_filled_scale(inverter: Inverter, width: Int, height: Int, best: F64) {
+  expect best <= scale_of(inverter.fit_view(width, height, :filled)) <= best * 1.001
+}
+
+fn zoomed(view: View, factor: F64) -> View {
+  Calibration { fx, fy, cx, cy, .. } = view.camera
+  View(view.inverter, fx * factor, fy * factor, cx, cy, view.width, view.height)
+}
+
+// Returns an inverter with a wide or a narrow view, whose principal point is anywhere in its image.
+fn random_inverter(edit rng: Rng, lens: Calibration) -> Inverter {
+  (width, height) = (500 + rng.below(1500), 500 + rng.below(1500))
+  fx = at_any_scale(edit rng, 200.0, 3000.0)
+  camera = Calibration {
+    ..lens,
+    fx,
+    fy: fx * at_any_scale(edit rng, 0.5, 2.0),
+    cx: F64(width) * (0.02 + 0.96 * rng.float()),
+    cy: F64(height) * (0.02 + 0.96 * rng.float()),
+  }
+
+  Inverter(camera, width, height, 1e-9)
+}
+
+// Returns points on the edges of a rectangle, corners included.
+fn around(width: Int, height: Int, steps: Size) -> List<Point> {
+  var points = List<Point>()
+  for step in 0..=steps {
+    part = F64(step) / F64(steps)
+    for point in [at(part, 0.0), at(part, 1.0), at(0.0, part), at(1.0, part)] {
+      points.push(point * at(F64(width), F64(height)))
+    }
+  }
+
+  points
+}
+
+// The plain version: it tries positions along the edges, and a grid of them inside.
+fn has_blank(view: View) -> Bool {
+  size = at(F64(view.width), F64(view.height))
+  grid = List.filled_by(121, i => at(F64(i % 11), F64(i / 11)) / 10.0 * size)
+  (around(view.width, view.height, 400) + grid).any(point => view.project(point) is :refused(_))
+}
+
+test "a filled view is held in by the middles of its edges, by the fold or by its corners" {
+  (k1, best) = each((-0.3, 0.917976), (-0.5, 0.979796), (0.2, 1.104857))
+  expect_filled_scale(Inverter(Calibration { ..camera_a, k1 }, 640, 480), 640, 480, best)
+}
+
+test "a view of another shape keeps the principal point's fractions, and isn't stretched" {
+  inverter = Inverter(off_center, 640, 480)
+  view = inverter.fit_view(320, 320, each(Fit.all))
+  expect view.camera.cx.is_near(150.0, 1e-5) and view.camera.cy.is_near(133.33333, 1e-5)
+  expect (view.width, view.height) == (320, 320)
+  expect_filled_scale(inverter, 320, 320, 0.666667)
+}
+
+test "a flagged calibration is fitted like any other, whatever the tolerance" {
+  inverter = Inverter(action_camera, 1920, 1080)
+  expect inverter.folds_before_corners
+  expect_filled_scale(inverter, 1920, 1080, 0.898146)
+
+  kind = each(Fit.all)
+  other = Inverter(action_camera, 1920, 1080, each(0.5, 1e-300))
+  expect other.fit_view(1920, 1080, kind).camera == inverter.fit_view(1920, 1080, kind).camera
+}
+
+test "the action camera's filled table has no refusal" {
+  view = Inverter(action_camera, 1920, 1080).fit_view(1920, 1080, :filled)
+  expect view.resampling_table().count(entry => entry is :distorted(_)) == 2_073_600
+}
+
+test "a filled view has no blank, and one that's 0.1% wider does" (
+  seed: Int,
+  strength: Tangential,
+) {
+  var rng = random.new(seed)
+  lens = random_lens(edit rng, strength)
+  inverter = random_inverter(edit rng, lens)
+  view = inverter.fit_view(500 + rng.below(1500), 500 + rng.below(1500), :filled)
+  expect not has_blank(view)
+  expect has_blank(zoomed(view, 1.0 / 1.001))
+}
+
+test "fitting needs a size" {
+  (width, height) = each((0, 480), (640, 0), (-1, -1))
+  expect Inverter(camera_a, 640, 480).fit_view(width, height, each(Fit.all)) fails :bad_image_size
+}
+
+test "fitting needs the principal point strictly inside the image, and a given view doesn't" {
+  (cx, cy) = each((0.0, 240.0), (640.0, 240.0), (320.0, 0.0), (320.0, 480.0), (-5.0, 240.0))
+  inverter = Inverter(Calibration { ..camera_a, cx, cy }, 640, 480)
+  expect inverter.fit_view(640, 480, each(Fit.all)) fails :principal_point_not_inside
+
+  view = View(inverter, 250.0, 250.0, 160.0, 120.0, 320, 240)
+  expect view.undistort(at(cx.abs(), cy)) is :ideal(_)
+}
+
+test "fitting fails if floats can't hold the view" {
+  (camera, width, height) = each(
+    // A focal length would overflow.
+    (Calibration { ..pinhole, fx: 1e308, fy: 1e308 }, 6400, 4800),
+    (Calibration { ..camera_a, fx: 1e-300, fy: 1e300 }, 6_400_000_000_000, 4_800_000_000_000),
+    // The principal point would round to the view's edge.
+    (Calibration { ..pinhole, cx: 5e-324 }, 64, 48),
+  )
+
+  inverter = Inverter(camera, 640, 480)
+  expect inverter.fit_view(width, height, each(Fit.all)) fails :out_of_float_range
+}
