@@ -4,6 +4,7 @@
 // Along a line of rays, each coordinate of the distorted point is a polynomial. Cut where those
 // turn, an edge falls into stretches on which the pixel moves one way in x and one way in y.
 
+import ./bisection
 import ./calibration { Calibration }
 import ./point { Point }
 import ./polynomial
@@ -25,6 +26,44 @@ pub fn all_projects(inverter: Inverter, top_left: Point, bottom_right: Point) ->
       projection.of_ray(inverter, edge.ray_at(along)) is :distorted(_)
     })
   })
+}
+
+// Whether no ray on the border projects. The corners have to be on either side of the axis.
+pub fn none_projects(inverter: Inverter, top_left: Point, bottom_right: Point) -> Bool {
+  half_edges(top_left, bottom_right).all(edge => edge.misses_image(inverter))
+}
+
+fn HalfEdge.misses_image(self, inverter: Inverter) -> Bool {
+  if not is_modeled(inverter, @start) { return true }
+
+  length = bisection.last_where(0.0, @length, along => is_modeled(inverter, @ray_at(along)))
+  cuts = HalfEdge { ..self, length }.cuts(inverter.calibration)
+  for i in 1..cuts.size {
+    // On one stretch, the pixel can't come back to a side that it has left. So it misses the image
+    // if it reaches a side where it ends before it leaves those where it starts. Unlike a search
+    // for a ray that projects, this can't step over an image that's very thin.
+    (from, to) = (cuts[i - 1], cuts[i])
+    last = bisection.last_where(from, to, along => @is_off_same_side(inverter, from, along))
+    if not @is_off_same_side(inverter, last, to) { return false }
+  }
+
+  true
+}
+
+// Whether a ray is inside the fold, and near enough for the model's terms not to overflow.
+fn is_modeled(inverter: Inverter, ray: Point) -> Bool {
+  pixel = inverter.calibration.distort_ray(ray)
+  ray.length() <= inverter.fold_radius() and not pixel.x.is_nan() and not pixel.y.is_nan()
+}
+
+// Whether the rays at two places along it both land past the same edge of the image.
+fn HalfEdge.is_off_same_side(self, inverter: Inverter, one: F64, other: F64) -> Bool {
+  a = inverter.calibration.distort_ray(@ray_at(one))
+  b = inverter.calibration.distort_ray(@ray_at(other))
+  max(a.x, b.x) < 0.0
+    or max(a.y, b.y) < 0.0
+    or min(a.x, b.x) > F64(inverter.width)
+    or min(a.y, b.y) > F64(inverter.height)
 }
 
 fn half_edges(top_left: Point, bottom_right: Point) -> List<HalfEdge> {

@@ -33,3 +33,11 @@ test "a border doesn't all project if it leaves the image anywhere, however brie
   shifted = Calibration { ..lens, cx: 87.0 + 1e-9 }
   expect not all_projects(Inverter(shifted, 200, 200), top_left, bottom_right)
 }
+
+test "a border meets the rays that project, however thin the image is" {
+  // The image is a curved sliver 1e-198 wide, which runs from y = -0.48 to y = 0.48.
+  lens = Calibration { fx: 1e200, fy: 500.0, cx: 50.0, cy: 240.0, p2: 0.001 }
+  inverter = Inverter(lens, 100, 480)
+  expect not none_projects(inverter, at(-0.5, -0.47), at(0.5, 0.5))
+  expect none_projects(inverter, at(-0.5, -0.49), at(0.5, 0.5))
+}

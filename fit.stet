@@ -1,8 +1,9 @@
 // Fits a view to what an inverter's camera sees, by bisecting on the scale of its focal lengths.
 //
-// It's enough to look at the border of the view's rectangle. If the border is inside the fold, the
-// model is one-to-one on the rectangle, so the inside lands within the outline that the border
-// makes.
+// It's enough to look at the border of the view's rectangle. If all of the border projects, so does
+// the inside, since the model is one-to-one there. If none of it does, no ray outside it does,
+// since the rays that project are all in one piece. That's because the fold's outline, even with a
+// dent, is crossed only once by any line out from the principal point, and so is the image's.
 
 import ./bisection
 import ./border
@@ -17,6 +18,7 @@ const margin = 0.0005
 
 pub type Fit =
   | filled  // The widest view in which every position projects
+  | whole   // The narrowest view that holds every ray that projects
 
 pub type FitError = bad_image_size | principal_point_not_inside | out_of_float_range
 
@@ -42,6 +44,7 @@ pub fn find_view(inverter: Inverter, width: Int, height: Int, kind: Fit) -> View
     (top_left, bottom_right) = corner_rays(camera_at(inverter, size, scale), size)
     match kind {
       :filled => not border.all_projects(inverter, top_left, bottom_right)
+      :whole => border.none_projects(inverter, top_left, bottom_right)
     }
   })
 
@@ -52,6 +55,7 @@ pub fn find_view(inverter: Inverter, width: Int, height: Int, kind: Fit) -> View
 
   Calibration { fx, fy, cx, cy, .. } = match kind {
     :filled => narrower
+    :whole => wider
   }
 
   View(inverter, fx, fy, cx, cy, width, height) catch _ { fail :out_of_float_range }

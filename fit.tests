@@ -1,5 +1,9 @@
+import math { tau }
 import random { Rng }
-import ./lenses { Tangential, at, at_any_scale, camera_a, random_lens }
+import ./point { Point3 }
+import ./lenses {
+  Tangential, at, at_any_scale, camera_a, dented_lens, off_axis_lens, random_lens, rescaled, toward,
+}
 
 const pinhole = Calibration { ..camera_a, k1: 0.0 }
 
@@ -28,6 +32,10 @@ fn expect_filled_scale(inverter: Inverter, width: Int, height: Int, best: F64) {
   expect best <= scale_of(inverter.fit_view(width, height, :filled)) <= best * 1.001
 }
 
+fn expect_whole_scale(inverter: Inverter, width: Int, height: Int, best: F64) {
+  expect best * 0.999 <= scale_of(inverter.fit_view(width, height, :whole)) <= best
+}
+
 fn zoomed(view: View, factor: F64) -> View {
   Calibration { fx, fy, cx, cy, .. } = view.camera
   View(view.inverter, fx * factor, fy * factor, cx, cy, view.width, view.height)
@@ -48,7 +56,7 @@ fn random_inverter(edit rng: Rng, lens: Calibration) -> Inverter {
   Inverter(camera, width, height, 1e-9)
 }
 
-// Returns points on the edges of a rectangle, corners included.
+// Returns points on the edges of a rectangle, corners included, from each of the four in turn.
 fn around(width: Int, height: Int, steps: Size) -> List<Point> {
   var points = List<Point>()
   for step in 0..=steps {
@@ -68,6 +76,70 @@ fn has_blank(view: View) -> Bool {
   (around(view.width, view.height, 400) + grid).any(point => view.project(point) is :refused(_))
 }
 
+// The plain version: it walks around the image's edges and around the fold, and closes in on each
+// place where they meet.
+fn outermost_rays(inverter: Inverter) -> List<Point> {
+  var rays = List<Point>()
+  pixels = around(inverter.width, inverter.height, 50)
+  for i in 4..pixels.size { walk(inverter, pixels[i - 4], pixels[i], edit rays) }
+
+  radius = inverter.fold_radius() * (1.0 - 1e-12)
+  for step in 0..2000 {
+    (from, to) = (tau * F64(step) / 2000.0, tau * F64(step + 1) / 2000.0)
+    was_seen = sees(inverter, toward(from) * radius)
+    if was_seen { rays.push(toward(from) * radius) }
+    if sees(inverter, toward(to) * radius) != was_seen {
+      angle = bisection.last_where(from, to, a => sees(inverter, toward(a) * radius) == was_seen)
+      rays.push(toward(angle) * radius)
+    }
+  }
+
+  rays
+}
+
+// Adds the rays between two pixels. Where the model is almost flat, one pixel spans many rays, so
+// it halves the way until they're close together.
+fn walk(inverter: Inverter, from: Point, to: Point, edit rays: List<Point>) {
+  ends = [from, to].filter_map(pixel => ray_of(inverter, pixel))
+  rays.extend(ends)
+  if ends.is_empty() or (to - from).length() < 1e-3 { return }
+  if ends.size == 2 and (ends[0] - ends[1]).length() < 0.01 * ends[0].length() { return }
+
+  walk(inverter, from, (from + to) / 2.0, edit rays)
+  walk(inverter, (from + to) / 2.0, to, edit rays)
+}
+
+fn ray_of(inverter: Inverter, pixel: Point) -> Point? {
+  :ideal(ideal) = inverter.undistort(pixel) else return none
+  inverter.calibration.normalize(ideal)
+}
+
+fn sees(inverter: Inverter, ray: Point) -> Bool {
+  inverter.project_point(Point3 { x: ray.x, y: ray.y, z: 1.0 }) is :distorted(_)
+}
+
+fn holds(view: View, ray: Point) -> Bool {
+  position = view.camera.to_pixel(ray)
+  0.0 <= position.x <= F64(view.width) and 0.0 <= position.y <= F64(view.height)
+}
+
+fn expect_best_fits(inverter: Inverter, width: Int, height: Int) {
+  filled = inverter.fit_view(width, height, :filled)
+  expect not has_blank(filled)
+  expect has_blank(zoomed(filled, 1.0 / 1.001))
+
+  whole = inverter.fit_view(width, height, :whole)
+  narrower = zoomed(whole, 1.0 / 0.999)
+  rays = outermost_rays(inverter)
+  expect rays.all(ray => holds(whole, ray))
+  expect not rays.all(ray => holds(narrower, ray))
+}
+
+test "a whole view reaches to where the fold meets the edges, or to the edges' middles" {
+  (k1, best) = each((-0.3, 0.666667), (0.2, 1.042407))
+  expect_whole_scale(Inverter(Calibration { ..camera_a, k1 }, 640, 480), 640, 480, best)
+}
+
 test "a filled view is held in by the middles of its edges, by the fold or by its corners" {
   (k1, best) = each((-0.3, 0.917976), (-0.5, 0.979796), (0.2, 1.104857))
   expect_filled_scale(Inverter(Calibration { ..camera_a, k1 }, 640, 480), 640, 480, best)
@@ -79,12 +151,14 @@ test "a view of another shape keeps the principal point's fractions, and isn't s
   expect view.camera.cx.is_near(150.0, 1e-5) and view.camera.cy.is_near(133.33333, 1e-5)
   expect (view.width, view.height) == (320, 320)
   expect_filled_scale(inverter, 320, 320, 0.666667)
+  expect_whole_scale(inverter, 320, 320, 0.5)
 }
 
 test "a flagged calibration is fitted like any other, whatever the tolerance" {
   inverter = Inverter(action_camera, 1920, 1080)
   expect inverter.folds_before_corners
   expect_filled_scale(inverter, 1920, 1080, 0.898146)
+  expect_whole_scale(inverter, 1920, 1080, 0.653303)
 
   kind = each(Fit.all)
   other = Inverter(action_camera, 1920, 1080, each(0.5, 1e-300))
@@ -96,16 +170,35 @@ test "the action camera's filled table has no refusal" {
   expect view.resampling_table().count(entry => entry is :distorted(_)) == 2_073_600
 }
 
-test "a filled view has no blank, and one that's 0.1% wider does" (
+test "a filled view has no blank, a whole one cuts off no ray, and neither has 0.1% to spare" (
   seed: Int,
   strength: Tangential,
 ) {
   var rng = random.new(seed)
   lens = random_lens(edit rng, strength)
   inverter = random_inverter(edit rng, lens)
-  view = inverter.fit_view(500 + rng.below(1500), 500 + rng.below(1500), :filled)
-  expect not has_blank(view)
-  expect has_blank(zoomed(view, 1.0 / 1.001))
+  expect_best_fits(inverter, 500 + rng.below(1500), 500 + rng.below(1500))
+}
+
+test "both fits are as good when the fold's outline has a dent, whichever way it points" (
+  seed: Int,
+) {
+  var rng = random.new(seed)
+  shape = if rng.chance(0.5) { dented_lens } else { off_axis_lens }
+  q = toward(tau * rng.float()) * shape.p2
+  inverter = random_inverter(edit rng, Calibration { ..shape, p1: q.y, p2: q.x })
+  expect_best_fits(inverter, 500 + rng.below(1500), 500 + rng.below(1500))
+}
+
+test "a whole view reaches a bulge of rays that lands on just a few pixels" {
+  lens = Calibration { ..dented_lens, fx: 460.0, fy: 844.6, cx: 1253.2, cy: 125.2, p1: -0.00417 }
+  expect_best_fits(Inverter(lens, 1640, 1329, 1e-9), 1152, 1750)
+}
+
+test "the scale is the same in any units" {
+  inverter = Inverter(rescaled(action_camera, each(-160, -50, 50)), 1920, 1080)
+  expect_filled_scale(inverter, 1920, 1080, 0.898146)
+  expect_whole_scale(inverter, 1920, 1080, 0.653303)
 }
 
 test "fitting needs a size" {
