@@ -2,7 +2,8 @@ import math { tau }
 import random { Rng }
 import ./point { Point3 }
 import ./lenses {
-  Tangential, at, at_any_scale, camera_a, dented_lens, off_axis_lens, random_lens, rescaled, toward,
+  Tangential, at, at_any_scale, camera_a, dented_lens, lens_of_any_strength, off_axis_lens,
+  random_lens, rescaled, toward,
 }
 
 const pinhole = Calibration { ..camera_a, k1: 0.0 }
@@ -226,4 +227,50 @@ test "fitting fails if floats can't hold the view" {
 
   inverter = Inverter(camera, 640, 480)
   expect inverter.fit_view(width, height, each(Fit.all)) fails :out_of_float_range
+}
+
+// Returns a place along a side that may be a hair from either end.
+fn anywhere_along(edit rng: Rng, side: Int) -> F64 {
+  part = at_any_scale(edit rng, 1e-15, 0.5)
+  F64(side) * (rng.choice([part, 1.0 - part, 0.5]) else panic("there are choices"))
+}
+
+fn any_side(edit rng: Rng) -> Int { at_any_scale(edit rng, 1.0, 1e12).to_int_clamped() }
+
+test "both fits are safe at extreme sizes, shapes and strengths" (seed: Int, strength: Tangential) {
+  var rng = random.new(seed)
+  lens = if rng.chance(0.5) {
+    lens_of_any_strength(edit rng)
+  } else {
+    random_lens(edit rng, strength)
+  }
+
+  (width, height) = (any_side(edit rng), any_side(edit rng))
+  fx = at_any_scale(edit rng, 1e-30, 1e30)
+  camera = Calibration {
+    ..lens,
+    fx,
+    fy: fx * at_any_scale(edit rng, 1e-9, 1e9),
+    cx: anywhere_along(edit rng, width),
+    cy: anywhere_along(edit rng, height),
+  }
+
+  inverter = Inverter(camera, width, height)
+  (view_width, view_height) = (any_side(edit rng), any_side(edit rng))
+  expect not has_blank(inverter.fit_view(view_width, view_height, :filled))
+
+  // Each ray is past one edge of the view, at any distance along it.
+  whole = inverter.fit_view(view_width, view_height, :whole)
+  (top_left, bottom_right) = corner_rays(whole.camera, at(F64(view_width), F64(view_height)))
+  for _ in 0..200 {
+    small = at_any_scale(edit rng, 1e-20, 2.0)
+    past = 1.0 + at_any_scale(edit rng, 1e-6, 10.0)
+    for x in [top_left.x, bottom_right.x] {
+      for y in [top_left.y, bottom_right.y] {
+        for ray in [at(x * past, y * small), at(x * small, y * past)] {
+          expect holds(whole, ray) or not sees(inverter, ray)
+        }
+      }
+    }
+  }
 }
