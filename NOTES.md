@@ -32,3 +32,6 @@ None.
 - A pixel overflows if any step of the model does, so a ray over about 1e154 from the axis never
   projects, even with no distortion.
 - Fitting reports a bad size first, then a principal point that isn't strictly inside the image.
+- A fitted scale is 0.05% to the safe side of the best one.
+- Floats can't hold a fitted view if its scale would overflow, or if a focal length, or an edge's
+  distance from the axis in focal lengths, would be outside about 2e-308 to 2e308.

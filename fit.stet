@@ -41,10 +41,11 @@ pub fn find_view(inverter: Inverter, width: Int, height: Int, kind: Fit) -> View
 
   size = Point { x: F64(width), y: F64(height) }
   best = bisection.last_where(0.0, F64.infinity(), scale => {
-    (top_left, bottom_right) = corner_rays(camera_at(inverter, size, scale), size)
+    camera = camera_at(inverter, size, scale)
+    (top_left, bottom_right) = corner_rays(camera, size)
     match kind {
       :filled => not border.all_projects(inverter, top_left, bottom_right)
-      :whole => border.none_projects(inverter, top_left, bottom_right)
+      :whole => border.none_projects(inverter, top_left, bottom_right + overhang(camera, size))
     }
   })
 
@@ -73,6 +74,13 @@ fn camera_at(inverter: Inverter, size: Point, scale: F64) -> Calibration {
 
 fn corner_rays(camera: Calibration, size: Point) -> (Point, Point) {
   (camera.normalize(Point { x: 0.0, y: 0.0 }), camera.normalize(size))
+}
+
+// How far past the right and bottom edges a ray still rounds onto them. Rays do that in the image
+// too, and it matters if the principal point is within a few thousand floats of an edge.
+fn overhang(camera: Calibration, size: Point) -> Point {
+  next = Point { x: size.x.nextafter(F64.infinity()), y: size.y.nextafter(F64.infinity()) }
+  (next - size) / 2.0 / Point { x: camera.fx, y: camera.fy }
 }
 
 // Whether the focal lengths, and the edges' distances from the axis, have a float's full precision.

@@ -274,3 +274,20 @@ test "both fits are safe at extreme sizes, shapes and strengths" (seed: Int, str
     }
   }
 }
+
+test "with no distortion the best scale is 1, however near an edge the principal point is" {
+  (cx, cy) =
+    each((1e-300, 240.0), (320.0, 1e-12), (F64(640).nextafter(0.0), 240.0), (320.0, 480.0 - 1e-11))
+
+  inverter = Inverter(Calibration { ..pinhole, cx, cy }, 640, 480)
+  expect_filled_scale(inverter, 640, 480, 1.0)
+  expect_whole_scale(inverter, 640, 480, 1.0)
+}
+
+test "a fit stops where the model overflows, as it would at a fold" {
+  // No ray projects unless the model's r² + 2 x² and r² + 2 y² are finite.
+  inverter = Inverter(Calibration { ..pinhole, fx: 1e-200, fy: 1e-200 }, 640, 480)
+  reach = F64.max_value().sqrt() * 1e-200
+  expect_filled_scale(inverter, 640, 480, F64(400 * 400 + 2 * 320 * 320).sqrt() / reach)
+  expect_whole_scale(inverter, 640, 480, F64(3 * 240 * 240).sqrt() / reach)
+}
