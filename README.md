@@ -3,7 +3,8 @@
 A Stet package that turns the distorted pixel positions of a calibrated camera into ideal ones. It
 inverts the radial-tangential model by Newton iteration on the exact Jacobian. Strong barrel
 coefficients make that model fold back on itself, so the package finds the radius where that
-happens, and refuses pixels beyond it.
+happens, and refuses pixels beyond it. It also projects points into the image, and fits a camera
+without distortion for undistorting whole pictures.
 
 Add it to your project with `stet add PATH_TO_THIS_FOLDER lens/undistort`.
 
@@ -24,6 +25,66 @@ fn main() {
 
 demo/main.stet does the same for a list of pixels. One core does about 4 million pixels a second.
 
+## An overlay
+The bare model would draw the second of these points in the middle of the picture, and the third on
+top of the first. Projecting refuses both.
+
+```stet
+import lens/undistort { Calibration, Inverter, Point3 }
+
+fn main() {
+  camera = Calibration { fx: 500.0, fy: 500.0, cx: 320.0, cy: 240.0, k1: -0.3 }
+  landmarks = [
+    Point3 { x: 1.0, y: 0.5, z: 2.5 },  // Drawn at 508.0, 334.0
+    Point3 { x: 1.8, y: 0.0, z: 1.0 },  // Beyond the fold
+    Point3 { x: -1.0, y: -0.5, z: -2.5 },  // Behind the camera
+  ]
+
+  for projection in Inverter(camera, 640, 480).project_points(landmarks) {
+    match projection {
+      :distorted(pixel) => Console.print("draw at {pixel.x.to_fixed(1)}, {pixel.y.to_fixed(1)}")
+      :refused(reason) => Console.print("skip it: {reason}")
+    }
+  }
+}
+```
+
+## A whole picture
+A view is a camera without distortion that looks along the same axis. Its table says where in the
+photo to read each of its pixels. Make the table once, and use it for every frame.
+
+```stet
+import lens/undistort { Calibration, Inverter }
+
+fn main() {
+  camera = Calibration { fx: 500.0, fy: 500.0, cx: 320.0, cy: 240.0, k1: -0.3 }
+  view = Inverter(camera, 640, 480).fit_view(640, 480, :filled)  // Or :whole, to lose nothing
+  sources = view.resampling_table()
+
+  photo = List.filled(640 * 480, u8(128))  // Gray levels, row by row
+  picture = sources.map(source => match source {
+    // This takes the nearest pixel. A source may be right on the photo's far edge.
+    :distorted(at) => photo[at.y.to_int_clamped(0, 479) * 640 + at.x.to_int_clamped(0, 639)]
+    :refused(_) => 0  // A blank, which a filled view never has
+  })
+
+  Console.print("{picture.size} pixels, with fx = {view.camera.fx.to_fixed(0)}")  // 307200, 459
+}
+```
+
+A fit takes about 10 ms at most. A table of 5472 by 3648 takes about a second, and 24 bytes an entry.
+
+## Pixel centers
+An image, and a view too, runs from (0, 0) to (width, height), so pixel centers are on halves. If you
+put them on whole numbers, as OpenCV does:
+- **Add 0.5** to `cx` and `cy`, for a calibration or a view that you build, and to both coordinates of
+  each pixel or position that you pass in.
+- **Take 0.5 off** both coordinates of each pixel or position that you get back, a table's entries
+  included, and off a `cx` or `cy` that you read back, such as a fitted view's.
+
+Focal lengths, coefficients, sizes, normalized coordinates, points in space, and a table's columns and
+rows stay as they are.
+
 ## Calls
 | Call | What it does |
 |-|-|
@@ -32,7 +93,9 @@ demo/main.stet does the same for a list of pixels. One core does about 4 million
 | `inverter.undistort_all(pixels)` | Returns one such outcome for each pixel, in order. |
 | `inverter.folds_before_corners` | Is true if any of the image is beyond the fold, be it a corner or part of an edge. The inverter still answers for pixels that aren't. |
 | `inverter.fold_radius()` | Returns the radius of the largest disc on which the model is one-to-one, in normalized ideal coordinates. It's infinite if the model never folds. |
-| `camera.distort(ideal)` | Applies the model, from an ideal pixel to a distorted one. |
+| `inverter.project(ideal)`, `inverter.project_point(point)` | Project an ideal pixel, or a `Point3` in the camera's frame, whose ray is (x/z, y/z, 1). They return `:distorted(pixel)` or `:refused(reason)`. |
+| `inverter.project_all(ideals)`, `inverter.project_points(points)` | Return one such `Projection` for each, in order. |
+| `camera.distort(ideal)` | Applies the bare model, from an ideal pixel to a distorted one, even beyond the fold. |
 | `camera.normalize(pixel)`, `camera.to_pixel(point)` | Convert between pixels and normalized coordinates. To triangulate, normalize an ideal point, which gives the ray (x, y, 1). |
 
 An ideal point is a pixel of a camera with the same focal lengths and principal point, and no
@@ -48,9 +111,33 @@ the model is almost flat, so the ideal point is much less certain than that.
 The finest tolerance grows with the image. An ordinary lens reaches 2e-15 of the image's longer side,
 which is 1e-12 pixels for a side of 500, and 8e-12 for 4,000.
 
+Projecting gives the first `ProjectionRefusal` that applies:
+1. `:outside_image`, if a coordinate that you gave is NaN or infinite.
+2. `:behind_camera`, if z is 0 or less.
+3. `:beyond_fold`, if the ray is farther from the axis than the fold radius.
+4. `:outside_image`, if the distorted pixel is outside the image, or overflows.
+
+## Views
+| Call | What it does |
+|-|-|
+| `View(inverter, fx, fy, cx, cy, width, height)` | Builds a view, or fails with a `SetupError`. |
+| `inverter.fit_view(width, height, :filled)` | Fits the widest view in which every position projects, edges included. |
+| `inverter.fit_view(width, height, :whole)` | Fits the narrowest view that holds every ray that projects. |
+| `view.camera`, `view.width`, `view.height`, `view.inverter` | Read it back. The camera is a `Calibration` with the view's `fx`, `fy`, `cx` and `cy`, and no distortion. |
+| `view.project(position)` | Projects a position of the view, even one outside its rectangle. |
+| `view.undistort(pixel)`, `view.undistort_all(pixels)` | Undistort to the view's positions, which may lie outside its rectangle. The refusals are an inverter's, and the tolerance still counts distorted pixels. |
+| `view.resampling_table()` | Returns what projecting (i + 0.5, j + 0.5) gives for column i and row j, at index `j * width + i`. Over 100 million entries, it fails with a `TableError`. |
+
+A fitted view has its principal point at the same fractions of its width and height as the
+calibration's. Its focal lengths are the calibration's times one scale, which is within 0.1% of the
+best, on the safe side. Fitting fails with a `FitError`: `:bad_image_size`,
+`:principal_point_not_inside` unless the calibration's is strictly inside the image, or
+`:out_of_float_range` if floats can't hold the view.
+
 ## The model
-The coefficients are OpenCV's `k1, k2, p1, p2, k3`, and each is 0 if you leave it out. For an ideal
-pixel (u, v):
+The coefficients are OpenCV's `k1, k2, p1, p2, k3`, and each is 0 if you leave it out. Other models,
+such as rational, thin-prism and fisheye ones, aren't supported, and nor is skew. For an ideal pixel
+(u, v):
 
     x = (u - cx) / fx,  y = (v - cy) / fy,  r² = x² + y²,  R = 1 + k1 r² + k2 r⁴ + k3 r⁶
     distorted u = cx + fx (x R + 2 p1 x y + p2 (r² + 2 x²))
@@ -58,17 +145,19 @@ pixel (u, v):
 
 ## What's proved, and what isn't
 The claims are about floats, so "the model" means the formula above as floats work it out, by Horner's
-rule. Their terms are in definitions.stet, which calls none of the package's code. They take a
-distance to be what std's `hypot` gives.
+rule. Their terms are in definitions.stet, which calls none of the package's code, and projection.stet
+builds the rule for projecting from those. They take a distance to be what std's `hypot` gives.
 
 **Checked on every call,** with a proof that no answer skips the check:
-- A returned point is finite, and the model sends it to within the tolerance of its pixel.
-- A returned point is within `fold_radius()` of the optical axis.
+- An undistorted point, from an inverter or a view, is finite, and the model sends it to within the
+  tolerance of its pixel.
+- Such a point is within `fold_radius()` of the optical axis.
+- A projected pixel is in the image, and its ray is in front of the camera and within `fold_radius()`.
 
 **Proved:**
 - `distort` computes the model, and `normalize` and `to_pixel` compute their parts of it.
-- A pixel is refused as outside the image exactly when it is.
-- A pixel in the image is refused as beyond the fold exactly when it's outside the fold's outline.
+- An inverter or a view refuses to undistort a pixel as outside the image exactly when it is.
+- They refuse a pixel in the image as beyond the fold exactly when it's outside the fold's outline.
   That's given by a formula of the inverter's own calibration and `fold_radius()`.
 - A finite fold radius is either where the calibration's slope turns negative, to the last float, on
   the side where its tangential terms pull inward, or a radius where those terms outweigh the radial
@@ -77,10 +166,16 @@ distance to be what std's `hypot` gives.
   radius, and it's no farther out than a place where the slope turns negative.
 - The flag is set if (0, 0), (width, 0), (0, height) or (width, height) would be refused as beyond the
   fold, and it's never set unless some pixel would be.
-- A batch has one outcome for each pixel, in order, and each is what a single call gives.
-- Building an inverter succeeds exactly when its numbers are in the ranges that NOTES.md gives, and
-  a rejection names one that's out of range.
-- No call panics, and building an inverter and undistorting always come to an end.
+- Projecting gives the first refusal that applies, and the model's pixel if none does.
+- A batch has one result for each input, in order, and each is what a single call gives.
+- A table has the projection of each pixel center, row by row, and fails exactly when it would have
+  over 100 million entries.
+- Building an inverter or a view succeeds exactly when its numbers are in the ranges that NOTES.md
+  gives, and a rejection names one that's out of range.
+- A fitted view has the size that you asked for, its principal point at the calibration's fractions,
+  and one scale on both focal lengths. A bad size or principal point always fails with that reason.
+- No call panics, and building, undistorting, projecting, fitting and making a table always come to
+  an end.
 
 **Only tested:**
 - That the model's formula is the right one, against values worked out by hand and by another solver.
@@ -91,6 +186,10 @@ distance to be what std's `hypot` gives.
   `distort`.
 - That the flag is set when the fold cuts an edge and no corner, which takes tangential terms far
   beyond a real lens's.
+- That a filled view has no blank, that a whole view cuts off no ray that projects, and that the scale
+  is within 0.1% of the best and doesn't depend on the tolerance. The proofs would allow any scale, or
+  `:out_of_float_range` for every fit. Fits are compared with known scales, and with scans of random
+  and dented lenses. At random extreme sizes and strengths, only the safe side is tested.
 - That every pixel inside the image and the fold gets an answer. The proofs would allow
   `:no_convergence` for all of them. It's tested on a whole frame, and on random lenses, focal
   lengths, principal points and image sizes, at tolerances from 1e-12 of the longer side to 100 pixels.
