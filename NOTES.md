@@ -27,8 +27,8 @@ None.
   the soonest, and it holds in every direction.
 - A pixel within rounding error of the fold may be answered or refused.
 - A view's focal lengths, principal point and size are held to the same ranges as an inverter's.
-- Projecting allows no tolerance at the image's edges. So the answer for a pixel on an edge may be
-  refused as outside the image when it's projected again.
+- Projecting allows no tolerance at the image's edges. So the answer for a pixel within the tolerance
+  of an edge may be refused as outside the image when it's projected again.
 - A pixel overflows if any step of the model does, so a ray over about 1e154 from the axis never
   projects, even with no distortion.
 - Fitting reports a bad size first, then a principal point that isn't strictly inside the image.
