@@ -1,7 +1,12 @@
 # Notes
 
 ## Open questions
-None.
+- A turned view is a type of its own, `TurnedView`, so it can't be passed where a `View` is expected.
+  A new field in `View` would stop `View { inverter, camera, width, height } = view` from building.
+  Should the two become one type, in a release that may break programs?
+- The ticket on turning doesn't say what a pixel behind a turned view undistorts to. It has no
+  position, so it's refused as `:behind_view`. A new case in `Refusal` would break programs' matches,
+  so a turned view has its own outcome and refusal types. Is that the wanted answer?
 
 ## Rules that must always hold
 1. A point that I get back, when distorted again, lands within the tolerance of my pixel.
@@ -11,11 +16,14 @@ None.
 5. If any of my image is beyond the fold, at a corner or between two, I'm told when I build the
    inverter.
 6. A pixel that's in the image and inside the fold gets its answer, unless rounding the solution to
-   floats misses the tolerance.
+   floats misses the tolerance, or I ask a turned view that it's behind.
 7. A projected pixel is in the image, and never comes from behind the camera or beyond the fold.
-8. A filled view has no blank, and a whole view cuts off no ray that projects.
+8. A filled view has no blank, and a whole view cuts off no ray that projects. Once turned, a view
+   counts as neither.
 9. A position that a view gives me is inside the fold and, distorted again, lands within the
    tolerance of my pixel.
+10. A view's table, turned or not, is exactly what projecting its pixel centers gives.
+11. A program that uses the package still builds after a change, and gets the same answers.
 
 ## Other rules
 - An inverter needs finite focal lengths above 0, a finite principal point, a width and a height of
@@ -35,3 +43,9 @@ None.
 - A fitted scale is 0.05% to the safe side of the best one.
 - Floats can't hold a fitted view if its scale would overflow, or if a focal length, or an edge's
   distance from the axis in focal lengths, would be outside about 2e-308 to 2e308.
+- A matrix is checked for entries that aren't finite, then for its product with its transpose, and
+  then for its determinant. The product is M Mᵀ, whose entries are the dot products of the rows.
+- A rounded matrix is used as it's given. Projecting undoes it by its inverse, and not its transpose.
+- A pixel within the tolerance of being behind a turned view may be answered even if it's behind.
+- A turned view refuses a position as outside the image if its direction overflows, which takes about
+  1e308 focal lengths from the view's principal point.
