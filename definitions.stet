@@ -3,6 +3,7 @@
 
 import ./calibration { Calibration }
 import ./point { Point }
+import ./rotation { Matrix }
 
 pub spec fn next_float(x: F64) -> F64 { F64.from_ordered_bits(x.ordered_bits() +% 1) }
 
@@ -94,4 +95,31 @@ pub spec fn stops_before_turning_back(lens: Calibration, radius: F64) -> Bool {
 // Whether a distorted pixel is beyond the fold. The radius is infinite for a lens with none.
 pub spec fn is_past_fold(lens: Calibration, fold_radius: F64, pixel: Point) -> Bool {
   fold_radius.is_finite() and not is_within_outline(lens, fold_radius, normalized(lens, pixel))
+}
+
+// Whether a matrix is near enough to a rotation to be accepted.
+pub spec fn is_rotation(m: Matrix) -> Bool {
+  has_finite_entries(m) and is_near_orthonormal(m) and determinant(m) > 0.0
+}
+
+pub spec fn has_finite_entries(m: Matrix) -> Bool {
+  every row in m {
+    every entry in row { entry.is_finite() }
+  }
+}
+
+// Whether a matrix's product with its transpose, which is symmetric, is within 0.001 of the
+// identity.
+pub spec fn is_near_orthonormal(m: Matrix) -> Bool {
+  every i in 0..3 {
+    every j in i..3 {
+      entry = m[i][0] * m[j][0] + m[i][1] * m[j][1] + m[i][2] * m[j][2]
+      (if i == j { entry - 1.0 } else { entry }).abs() <= 0.001
+    }
+  }
+}
+
+spec fn determinant(m: Matrix) -> F64 {
+  [[a, b, c], [d, e, f], [g, h, i]] = m
+  a * (e * i - f * h) + b * (f * g - d * i) + c * (d * h - e * g)
 }

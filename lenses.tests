@@ -5,6 +5,7 @@ import random { Rng }
 import ./calibration { Calibration }
 import ./point { Point }
 import ./projection { Projection }
+import ./rotation { Matrix }
 
 // With this camera, pixels and normalized coordinates are the same.
 pub const unit_camera = Calibration { fx: 1.0, fy: 1.0, cx: 0.0, cy: 0.0 }
@@ -18,6 +19,8 @@ pub const dented_lens = Calibration { ..unit_camera, k1: 2.25, k2: -0.6, p2: 0.8
 // The barrel lens of the README, without its tangential term. At 640 by 480, it folds before the
 // corners, at a radius of 1.05409.
 pub const camera_a = Calibration { fx: 500.0, fy: 500.0, cx: 320.0, cy: 240.0, k1: -0.3 }
+
+pub const no_turn: Matrix = [[1.0, 0.0, 0.0], [0.0, 1.0, 0.0], [0.0, 0.0, 1.0]]
 
 // How strong the tangential terms are. Real lenses have slight ones.
 pub table Tangential | limit: F64 {

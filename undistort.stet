@@ -14,6 +14,8 @@ import ./fold { Circle }
 import ./newton
 import ./point
 import ./projection
+import ./rotation
+import ./turned_view
 import ./view
 
 pub type Calibration = calibration.Calibration
@@ -23,6 +25,9 @@ pub type Projection = projection.Projection
 pub type ProjectionRefusal = projection.ProjectionRefusal
 pub type View = view.View
 pub type TableError = view.TableError
+pub type Matrix = rotation.Matrix
+pub type RotationError = rotation.RotationError
+pub type TurnedView = turned_view.TurnedView
 pub type Fit = fit.Fit
 pub type FitError = fit.FitError
 

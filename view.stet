@@ -2,10 +2,13 @@
 
 import ./calibration { Calibration }
 import ./definitions {
-  distance, distorted_ray, is_finite, is_in_rectangle, is_past_fold, normalized, radius_of,
+  distance, distorted_ray, is_finite, is_in_rectangle, is_past_fold, is_rotation, normalized,
+  radius_of,
 }
 import ./point { Point }
 import ./projection { Projection }
+import ./rotation { Matrix, RotationError }
+import ./turned_view { TurnedView }
 import ./undistort { Inverter, Outcome, SetupError }
 
 const max_table_entries = 100_000_000
@@ -56,6 +59,21 @@ pub fn View.new(
   camera = Calibration { fx, fy, cx, cy }
   undistort.check_camera(camera, width, height)
   View { inverter, camera, width, height }
+}
+
+// Returns this view, turned by a matrix that takes a direction in the camera's frame to the same
+// direction in the view's frame.
+pub fn View.turned(self, rows: Matrix) -> TurnedView fails RotationError {
+  claim terminates
+  claim succeeds == is_rotation(rows)
+  claim if succeeds {
+    identical(result.inverter, @inverter)
+      and identical(result.camera, @camera)
+      and (result.width, result.height) == (@width, @height)
+      and identical(result.rotation, rows)
+  }
+
+  turned_view.build(@inverter, @camera, @width, @height, rows)
 }
 
 // Returns the distorted pixel on a position's ray, or the reason that there's none. The position
