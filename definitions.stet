@@ -2,7 +2,7 @@
 // Point's operators, or one slip would change the code and its claim together.
 
 import ./calibration { Calibration }
-import ./point { Point }
+import ./point { Point, Point3 }
 import ./rotation { Matrix }
 
 pub spec fn next_float(x: F64) -> F64 { F64.from_ordered_bits(x.ordered_bits() +% 1) }
@@ -122,4 +122,20 @@ pub spec fn is_near_orthonormal(m: Matrix) -> Bool {
 spec fn determinant(m: Matrix) -> F64 {
   [[a, b, c], [d, e, f], [g, h, i]] = m
   a * (e * i - f * h) + b * (f * g - d * i) + c * (d * h - e * g)
+}
+
+// The direction in the camera's frame that a matrix takes to the ray (x, y, 1). It's Cramer's rule,
+// without the division by the determinant.
+pub spec fn turned_back(m: Matrix, ray: Point) -> Point3 {
+  [[a, b, c], [d, e, f], [g, h, i]] = m
+  Point3 {
+    x: (e * i - f * h) * ray.x + (h * c - i * b) * ray.y + (b * f - c * e),
+    y: (f * g - d * i) * ray.x + (i * a - g * c) * ray.y + (c * d - a * f),
+    z: (d * h - e * g) * ray.x + (g * b - h * a) * ray.y + (a * e - b * d),
+  }
+}
+
+// Where a direction meets the plane z = 1.
+pub spec fn ray_along(direction: Point3) -> Point {
+  Point { x: direction.x / direction.z, y: direction.y / direction.z }
 }

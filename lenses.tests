@@ -87,6 +87,23 @@ pub fn rescaled(lens: Calibration, exponent: Int) -> Calibration {
   }
 }
 
+// Returns any rotation, with each entry off by up to 0.00025, which is close to the most allowed.
+pub fn random_rotation(edit rng: Rng) -> Matrix {
+  var rows = no_turn
+  for (i, j) in [(0, 1), (1, 2), (2, 0)] {
+    turn = toward(tau * rng.float())
+    for edit row in rows {
+      (row[i], row[j]) = (row[i] * turn.x - row[j] * turn.y, row[i] * turn.y + row[j] * turn.x)
+    }
+  }
+
+  for edit row in rows {
+    for edit entry in row { entry += within(edit rng, 0.00025) }
+  }
+
+  rows
+}
+
 pub fn within(edit rng: Rng, limit: F64) -> F64 { (2.0 * rng.float() - 1.0) * limit }
 
 // Returns a number from low to high, with each power of ten as likely as the next.

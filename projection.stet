@@ -1,7 +1,7 @@
 // The forward direction, which applies the model only to what the camera can see.
 
 import ./calibration { Calibration }
-import ./definitions { distorted_ray, is_finite, is_in_rectangle, normalized }
+import ./definitions { distorted_ray, is_finite, is_in_rectangle, normalized, ray_along }
 import ./point { Point, Point3 }
 import ./undistort { Inverter }
 
@@ -55,6 +55,16 @@ pub spec fn is_right_for_position(
     is_right_for_ray(inverter, normalized(camera, position), projection)
   } else {
     projection is :refused(:outside_image)
+  }
+}
+
+pub spec fn is_right_for_point(inverter: Inverter, point: Point3, projection: Projection) -> Bool {
+  if not (point.x.is_finite() and point.y.is_finite() and point.z.is_finite()) {
+    projection is :refused(:outside_image)
+  } else if point.z <= 0.0 {
+    projection is :refused(:behind_camera)
+  } else {
+    is_right_for_ray(inverter, ray_along(point), projection)
   }
 }
 

@@ -1,6 +1,8 @@
 // Rotations as calibration files give them, which are rounded.
 
-import ./definitions { has_finite_entries, is_near_orthonormal, is_rotation }
+import arrays
+import ./definitions { has_finite_entries, is_finite, is_near_orthonormal, is_rotation }
+import ./point { Point, Point3 }
 
 // Row by row.
 pub type Matrix = [[F64; 3]; 3]
@@ -35,6 +37,23 @@ pub fn check(rows: Matrix) fails RotationError {
 
   // By now the determinant is about 1 or -1, so rounding can't change its sign.
   if not (dot(a, cross(b, c)) > 0.0) { fail :mirrored }
+}
+
+// Returns a matrix that takes each direction back to where it came from. The transpose wouldn't do,
+// since a rounded matrix's can be a pixel off. This is the inverse times the determinant, which is
+// above 0 and so changes no direction.
+pub fn undoing(rows: Matrix) -> Matrix {
+  [a, b, c] = rows
+  (x, y, z) = (cross(b, c), cross(c, a), cross(a, b))
+  [[x[0], y[0], z[0]], [x[1], y[1], z[1]], [x[2], y[2], z[2]]]
+}
+
+// Returns the direction that a matrix takes the ray (x, y, 1) to.
+pub fn apply(rows: Matrix, ray: Point) -> Point3 {
+  claim if result.z.is_finite() { is_finite(ray) }
+
+  [x, y, z] = arrays.map(rows, row => row[0] * ray.x + row[1] * ray.y + row[2])
+  Point3 { x, y, z }
 }
 
 fn dot(a: [F64; 3], b: [F64; 3]) -> F64 { a[0] * b[0] + a[1] * b[1] + a[2] * b[2] }

@@ -1,4 +1,8 @@
-import ./lenses { camera_a }
+import arrays
+import random { Rng }
+import ./lenses {
+  Tangential, at, at_any_scale, camera_a, lands_at, no_turn, random_camera, random_rotation, within,
+}
 import ./view { View }
 
 // It looks about 16 degrees to the right.
@@ -8,9 +12,28 @@ const rounded_pan: Matrix = [[0.9848, 0.0, -0.1736], [0.0, 1.0, 0.0], [0.1736, 0
 
 const roll: Matrix = [[0.0, 1.0, 0.0], [-1.0, 0.0, 0.0], [0.0, 0.0, 1.0]]
 
+const oblique: Matrix = [[0.9584, -0.096, 0.2688], [0.2112, 0.872, -0.4416], [-0.192, 0.48, 0.856]]
+
+const to_the_right: Matrix = [[0.0, 0.0, -1.0], [0.0, 1.0, 0.0], [1.0, 0.0, 0.0]]
+
+const backward: Matrix = [[-1.0, 0.0, 0.0], [0.0, 1.0, 0.0], [0.0, 0.0, -1.0]]
+
 fn inverter_a() -> Inverter { Inverter(camera_a, 640, 480) }
 
 fn view_v() -> View { View(inverter_a(), 250.0, 250.0, 160.0, 120.0, 320, 240) }
+
+fn random_view(edit rng: Rng, strength: Tangential, tolerance: F64) -> View {
+  inverter = Inverter(random_camera(edit rng, strength, at(640.0, 480.0)), 640, 480, tolerance)
+  (fx, fy) = (at_any_scale(edit rng, 1.0, 1e4), at_any_scale(edit rng, 1.0, 1e4))
+  View(inverter, fx, fy, within(edit rng, 500.0), within(edit rng, 500.0), 7, 5)
+}
+
+// The plain version: it follows the matrix forward, and needs no inverse.
+fn seen_from(view: TurnedView, point: Point3) -> Point3 {
+  [x, y, z] =
+    arrays.map(view.rotation, row => row[0] * point.x + row[1] * point.y + row[2] * point.z)
+  Point3 { x, y, z }
+}
 
 test "a turned view keeps the view's numbers, and its matrix as it was given" {
   view = view_v()
@@ -30,4 +53,90 @@ test "neither a view nor a turned one can be turned by a mirror" {
   mirror = [pan[1], pan[0], pan[2]]
   expect view_v().turned(mirror) fails :mirrored
   expect view_v().turned(pan).turned(mirror) fails :mirrored
+}
+
+test "a panned view projects to the right, and the first view stays as it was" {
+  view = view_v()
+  panned = view.turned(pan)
+  expect lands_at(panned.project(at(160.0, 120.0)), 462.111545, 240.0)
+  expect lands_at(panned.project(at(100.0, 150.0)), 344.027566, 298.131208)
+  expect lands_at(view.project(at(160.0, 120.0)), 320.0, 240.0)
+}
+
+test "a view that's turned twice projects by the second matrix alone" {
+  expect lands_at(view_v().turned(pan).turned(roll).project(at(210.0, 20.0)), 508.0, 334.0)
+}
+
+test "a view that's turned about all three axes projects" {
+  view = view_v().turned(oblique)
+  expect lands_at(view.project(at(210.0, 20.0)), 281.167792, 291.287822)
+  expect view.project(at(160.0, 120.0)) == :refused(:outside_image)
+}
+
+test "a turned view projects nothing from behind the camera or beyond the fold" {
+  expect view_v().turned(backward).project(at(160.0, 120.0)) == :refused(:behind_camera)
+
+  // These look 90, 60 and 22 degrees to the right of the camera's axis.
+  view = view_v().turned(to_the_right)
+  expect view.project(at(160.0, 120.0)) == :refused(:behind_camera)
+  expect view.project(at(16.0, 120.0)) == :refused(:beyond_fold)
+  expect lands_at(view.project(at(-465.0, 245.0)), 508.0, 334.0)
+}
+
+test "a position is outside the image if it isn't finite, or its direction overflows" {
+  view = View(inverter_a(), 0.5, 0.5, 0.0, 0.0, 1, 1).turned(each(no_turn, oblique, backward))
+  odd = each(F64.nan(), F64.infinity(), -F64.infinity(), F64.max_value())
+  expect view.project(at(odd, 0.0)) == :refused(:outside_image)
+  expect view.project(at(0.0, odd)) == :refused(:outside_image)
+}
+
+test "the position at which any turned view sees a point projects as the point does" (
+  seed: Int,
+  strength: Tangential,
+) {
+  var rng = random.new(seed)
+  view = random_view(edit rng, strength, 1e-6).turned(random_rotation(edit rng))
+  for _ in 0..50 {
+    reach = at_any_scale(edit rng, 0.01, 3.0)
+    z = if rng.chance(0.8) { 1.0 } else { -1.0 }
+    point = Point3 { x: within(edit rng, reach), y: within(edit rng, reach), z }
+    seen = seen_from(view, point)
+    if seen.z <= 0.0 { continue }
+
+    projected = view.project(view.camera.to_pixel(at(seen.x, seen.y) / seen.z))
+    match view.inverter.project_point(point) {
+      :distorted(pixel) => expect lands_at(projected, pixel.x, pixel.y)
+      :refused(reason) => expect projected == :refused(reason)
+    }
+  }
+}
+
+test "a panned view's table holds its pixel centers, row by row" {
+  entries = View(inverter_a(), 5.0, 4.0, 1.5, 0.5, 3, 2).turned(pan).resampling_table()
+  expected = [
+    at(363.209619, 240.0),
+    at(462.111545, 240.0),
+    at(559.711255, 240.0),
+    at(362.422985, 360.519845),
+    at(459.144558, 364.236213),
+    at(553.721514, 363.793175),
+  ]
+
+  expect entries.size == 6
+  for i, pixel in expected { expect lands_at(entries[i], pixel.x, pixel.y) }
+}
+
+test "a turned view's table has the same limit" {
+  (width, height) = each((17, 5_882_353), (Int.max_value(), Int.max_value()))
+  view = View(inverter_a(), 250.0, 250.0, 160.0, 120.0, width, height).turned(pan)
+  expect view.resampling_table() fails :too_many_entries
+}
+
+test "a fitted view turns like any other, and may then have blanks" {
+  filled = inverter_a().fit_view(64, 48, :filled)
+  expect filled.turned(no_turn).resampling_table() == filled.resampling_table()
+
+  panned = filled.turned(pan)
+  expect panned.camera == filled.camera
+  expect panned.resampling_table().any(entry => entry is :refused(_))
 }

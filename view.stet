@@ -135,9 +135,20 @@ pub fn View.resampling_table(self) -> List<Projection> fails TableError {
     }
   }
 
-  if @width > max_table_entries / @height { fail :too_many_entries }
+  tabulate(@width, @height, center => @project(center))
+}
 
-  List.filled_by(@width * @height, i => {
-    @project(Point { x: F64(i % @width) + 0.5, y: F64(i / @width) + 0.5 })
+// Projects each pixel center of a rectangle, row by row.
+internal fn tabulate(
+  width: Int,
+  height: Int,
+  project: pure fn(Point) -> Projection,
+) -> List<Projection> fails TableError {
+  proved require width > 0 and height > 0
+
+  if width > max_table_entries / height { fail :too_many_entries }
+
+  List.filled_by(width * height, i => {
+    project(Point { x: F64(i % width) + 0.5, y: F64(i / width) + 0.5 })
   })
 }
