@@ -139,3 +139,8 @@ pub spec fn turned_back(m: Matrix, ray: Point) -> Point3 {
 pub spec fn ray_along(direction: Point3) -> Point {
   Point { x: direction.x / direction.z, y: direction.y / direction.z }
 }
+
+// The z of the direction that a matrix takes the ray (x, y, 1) to. It's above 0 in front of a view.
+pub spec fn depth_after(m: Matrix, ray: Point) -> F64 {
+  m[2][0] * ray.x + m[2][1] * ray.y + m[2][2]
+}

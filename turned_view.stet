@@ -2,12 +2,35 @@
 // its callers' patterns.
 
 import ./calibration { Calibration }
-import ./definitions { is_finite, is_in_rectangle, is_rotation, normalized, ray_along, turned_back }
+import ./definitions {
+  depth_after, distance, distorted_ray, is_finite, is_in_rectangle, is_past_fold, is_rotation,
+  normalized, ray_along, turned_back,
+}
 import ./point { Point, Point3 }
 import ./projection { Projection }
 import ./rotation { Matrix, RotationError }
-import ./undistort { Inverter }
+import ./undistort { Inverter, Refusal }
 import ./view { TableError }
+
+// This camera's positions are rays.
+const unit_camera = Calibration { fx: 1.0, fy: 1.0, cx: 0.0, cy: 0.0 }
+
+// The position may lie outside the view's rectangle.
+pub type TurnedOutcome = ideal(Point) | refused(TurnedRefusal)
+
+// This is apart from Refusal, since a new case there would break its callers' matches.
+pub type TurnedRefusal = outside_image | beyond_fold | no_convergence | behind_view
+
+pub TurnedRefusal is Shown {
+  fn text(self) -> Text {
+    match self {
+      :outside_image => "{Refusal.outside_image}"
+      :beyond_fold => "{Refusal.beyond_fold}"
+      :no_convergence => "{Refusal.no_convergence}"
+      :behind_view => "the pixel is behind the view"
+    }
+  }
+}
 
 pub type TurnedView {
   pub readonly inverter: Inverter,
@@ -67,6 +90,51 @@ pub fn TurnedView.project(self, position: Point) -> Projection {
   projection.of_point(@inverter, @direction_of(position))
 }
 
+// Returns the position at which the view sees a distorted pixel, or the reason that there's none.
+pub fn TurnedView.undistort(self, pixel: Point) -> TurnedOutcome {
+  spec lens = @inverter.calibration
+  spec in_image = is_in_rectangle(@inverter.width, @inverter.height, pixel)
+  spec past_fold = is_past_fold(lens, @inverter.fold_radius(), pixel)
+
+  claim terminates
+  claim (result is :refused(:outside_image)) == not in_image
+  claim (result is :refused(:beyond_fold)) == (in_image and past_fold)
+  claim if result is :ideal(position) { is_finite(position) and @looks_at(position, pixel) }
+
+  // No pixel is called behind the view unless a ray that lands on it is.
+  claim if result is :refused(:behind_view) {
+    any ray: Point { @lands_on(ray, pixel) and depth_after(@rotation, ray) <= 0.0 }
+  }
+
+  ray = match @inverter.undistort_into(unit_camera, pixel) {
+    :ideal(found) => found
+    :refused(:outside_image) => return :refused(:outside_image)
+    :refused(:beyond_fold) => return :refused(:beyond_fold)
+    :refused(:no_convergence) => return :refused(:no_convergence)
+  }
+
+  if @position_of(ray, pixel) is some(position) { return :ideal(position) }
+
+  // That ray is only within the tolerance. So it may be behind the view when the true one isn't, or
+  // leave no room for rounding.
+  closer = @inverter.solve_closely(unit_camera, pixel) else ray
+  proof is_its_own_ray(closer)
+  prove @lands_on(closer, pixel)
+  prove identical(rotation.apply(@rotation, closer).z, depth_after(@rotation, closer))
+  if @position_of(closer, pixel) is some(position) { return :ideal(position) }
+
+  :refused(if rotation.apply(@rotation, closer).z <= 0.0 { :behind_view } else { :no_convergence })
+}
+
+// Returns one outcome for each pixel, in the same order.
+pub fn TurnedView.undistort_all(self, pixels: [Point]) -> List<TurnedOutcome> {
+  claim terminates
+  claim result.size == pixels.size
+  claim every i, pixel in pixels { identical(result[i], @undistort(pixel)) }
+
+  pixels.map(pixel => @undistort(pixel))
+}
+
 // Returns the projection of each of the view's pixel centers, row by row from the top left.
 pub fn TurnedView.resampling_table(self) -> List<Projection> fails TableError {
   claim terminates
@@ -86,6 +154,22 @@ pub fn TurnedView.resampling_table(self) -> List<Projection> fails TableError {
   view.tabulate(@width, @height, center => @project(center))
 }
 
+// Returns the position that looks along a ray, if following it back leads to the pixel.
+fn TurnedView.position_of(self, ray: Point, pixel: Point) -> Point? {
+  claim if result is some(position) { is_finite(position) and @looks_at(position, pixel) }
+
+  seen = rotation.apply(@rotation, ray)
+  position = @camera.to_pixel(Point { x: seen.x, y: seen.y } / seen.z)
+
+  // A ray that's behind the view gets the position of its opposite, which is behind the camera.
+  Point3 { x, y, z } = @direction_of(position)
+  if not (z.is_finite() and z > 0.0) { return none }
+
+  back = Point { x, y } / z
+  lands_on_pixel = (@inverter.calibration.distort_ray(back) - pixel).length() <= @inverter.tolerance
+  if lands_on_pixel and back.length() <= @inverter.fold_radius() { position } else { none }
+}
+
 // Returns the direction that a position looks along, in the camera's frame.
 fn TurnedView.direction_of(self, position: Point) -> Point3 {
   claim identical(result, turned_back(@rotation, normalized(@camera, position)))
@@ -94,4 +178,24 @@ fn TurnedView.direction_of(self, position: Point) -> Point3 {
   ray = @camera.normalize(position)
   prove if is_finite(ray) { is_finite(position) }
   rotation.apply(@to_camera, ray)
+}
+
+// Whether a position's direction is in front of the camera, and lands on this pixel.
+spec fn TurnedView.looks_at(self, position: Point, pixel: Point) -> Bool {
+  direction = turned_back(@rotation, normalized(@camera, position))
+  direction.z > 0.0 and @lands_on(ray_along(direction), pixel)
+}
+
+// Whether a ray is inside the fold, and the model sends it to within the tolerance of this pixel.
+spec fn TurnedView.lands_on(self, ray: Point, pixel: Point) -> Bool {
+  ray.x.hypot(ray.y) <= @inverter.fold_radius()
+    and distance(distorted_ray(@inverter.calibration, ray), pixel) <= @inverter.tolerance
+}
+
+proof fn is_its_own_ray(position: Point) {
+  require is_finite(position)
+  claim identical(normalized(unit_camera, position), position)
+
+  prove identical(position.x - 0.0, position.x) and identical(position.y - 0.0, position.y)
+  prove identical(position.x / 1.0, position.x) and identical(position.y / 1.0, position.y)
 }

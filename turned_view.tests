@@ -22,6 +22,10 @@ fn inverter_a() -> Inverter { Inverter(camera_a, 640, 480) }
 
 fn view_v() -> View { View(inverter_a(), 250.0, 250.0, 160.0, 120.0, 320, 240) }
 
+fn is_at(outcome: TurnedOutcome, x: F64, y: F64) -> Bool {
+  outcome is :ideal(position) and (position - at(x, y)).length() <= 1e-5
+}
+
 fn random_view(edit rng: Rng, strength: Tangential, tolerance: F64) -> View {
   inverter = Inverter(random_camera(edit rng, strength, at(640.0, 480.0)), 640, 480, tolerance)
   (fx, fy) = (at_any_scale(edit rng, 1.0, 1e4), at_any_scale(edit rng, 1.0, 1e4))
@@ -139,4 +143,99 @@ test "a fitted view turns like any other, and may then have blanks" {
   panned = filled.turned(pan)
   expect panned.camera == filled.camera
   expect panned.resampling_table().any(entry => entry is :refused(_))
+}
+
+test "a panned view undistorts a list to its own positions, even outside its rectangle" {
+  view = view_v().turned(pan)
+  outcomes =
+    view.undistort_all([at(320.0, 240.0), at(508.0, 334.0), at(132.0, 334.0), at(-1.0, 240.0)])
+  expect outcomes.size == 4
+  expect is_at(outcomes[0], 87.083333, 120.0)
+  expect is_at(outcomes[1], 184.253731, 166.641791)
+  expect is_at(outcomes[2], -35.754717, 178.962264)
+  expect outcomes[3] == :refused(:outside_image)
+  expect view.undistort_all([]) == []
+}
+
+test "a view that's turned twice undistorts by the second matrix alone" {
+  expect is_at(view_v().turned(pan).turned(roll).undistort(at(508.0, 334.0)), 210.0, 20.0)
+}
+
+test "a view that's turned about all three axes undistorts" {
+  expect is_at(view_v().turned(oblique).undistort(at(508.0, 334.0)), 340.804388, 67.806216)
+}
+
+test "a pixel that's behind the view, or square to its side, has no position" {
+  view = view_v().turned(to_the_right)
+  expect is_at(view.undistort(at(508.0, 334.0)), -465.0, 245.0)
+  expect view.undistort(at(132.0, 334.0)) == :refused(:behind_view)
+  expect view.undistort(at(320.0, each(240.0, 100.0))) == :refused(:behind_view)
+}
+
+test "an inverter's refusals come before being behind the view" {
+  pixels = [at(-1.0, 240.0), at(F64.nan(), 240.0), at(0.0, 0.0), at(508.0, 334.0)]
+  expect view_v().turned(backward).undistort_all(pixels) == [
+    :refused(:outside_image),
+    :refused(:outside_image),
+    :refused(:beyond_fold),
+    :refused(:behind_view),
+  ]
+}
+
+test "a pixel that's just in front of the view is answered, however loose the tolerance" {
+  // The axis is within the tolerance of this pixel, but it's square to the view's side.
+  view = View(Inverter(camera_a, 640, 480, 100.0), 250.0, 250.0, 160.0, 120.0, 320, 240)
+  turned = view.turned(to_the_right)
+  expect turned.undistort(at(321.0, 240.0)) is :ideal(position)
+    and lands_at(turned.project(position), 321.0, 240.0)
+}
+
+test "a pixel is refused if a turned view's positions are too coarse to reach the tolerance" {
+  view = View(inverter_a(), 1e-9, 1e-9, 160.0, 120.0, 320, 240).turned(pan)
+  expect view.undistort(at(508.0, 334.0)) == :refused(:no_convergence)
+}
+
+test "any turned view answers each pixel that's in front of it, to within the tolerance" (
+  seed: Int,
+  strength: Tangential,
+) {
+  var rng = random.new(seed)
+  tolerance = at_any_scale(edit rng, 1e-6, 100.0)
+  view = random_view(edit rng, strength, tolerance).turned(random_rotation(edit rng))
+  lens = view.inverter.calibration
+  exact = Inverter(lens, 640, 480, 1e-9)
+  for _ in 0..50 {
+    // These keep the tolerance away from the edges, so that an answer projects.
+    pixel = at(320.0 + within(edit rng, 219.0), 240.0 + within(edit rng, 139.0))
+    outcome = view.undistort(pixel)
+    :ideal(ideal) = exact.undistort(pixel) else {
+      expect outcome == :refused(:beyond_fold)
+      continue
+    }
+
+    ray = lens.normalize(ideal)
+    match outcome {
+      :ideal(position) =>
+        expect view.project(position) is :distorted(again) and (again - pixel).length() <= tolerance
+      :refused(reason) => {
+        expect reason == :behind_view
+        expect seen_from(view, Point3 { x: ray.x, y: ray.y, z: 1.0 }).z <= 0.0
+      }
+    }
+  }
+}
+
+test "turning by the identity changes no position" {
+  (view, pixel) = (view_v(), at(each(100.0, 320.0, 508.0), each(150.0, 240.0, 334.0)))
+  expect view.undistort(pixel) is :ideal(position)
+    and view.turned(no_turn).undistort(pixel) == :ideal(position)
+}
+
+test "a turned view's refusals say why" {
+  expect TurnedRefusal.all.map(reason => "{reason}") == [
+    "the pixel is outside the image",
+    "the pixel is beyond the radius where the lens model folds back",
+    "no point was found that lands within the tolerance",
+    "the pixel is behind the view",
+  ]
 }

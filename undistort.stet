@@ -28,6 +28,8 @@ pub type TableError = view.TableError
 pub type Matrix = rotation.Matrix
 pub type RotationError = rotation.RotationError
 pub type TurnedView = turned_view.TurnedView
+pub type TurnedOutcome = turned_view.TurnedOutcome
+pub type TurnedRefusal = turned_view.TurnedRefusal
 pub type Fit = fit.Fit
 pub type FitError = fit.FitError
 
@@ -342,6 +344,11 @@ fn Inverter.solve(self, camera: Calibration, pixel: Point) -> Point? {
   // Very strong tangential terms can dent the distorted fold circle, so that the way from the
   // center runs into it. Then Newton's method needs a start that's already past the dent. It also
   // needs a close start if the focal lengths or the coefficients are of an extreme size.
+  @solve_closely(camera, pixel)
+}
+
+// This is slow, but starts from a point that's already about as close as floats can get.
+internal fn Inverter.solve_closely(self, camera: Calibration, pixel: Point) -> Point? {
   start = fold.locate(@calibration, @fold_radius(), @calibration.normalize(pixel))
   @solve_from(camera, start, pixel)
 }
