@@ -4,7 +4,7 @@ A Stet package that turns the distorted pixel positions of a calibrated camera i
 inverts the radial-tangential model by Newton iteration on the exact Jacobian. Strong barrel
 coefficients make that model fold back on itself, so the package finds the radius where that
 happens, and refuses pixels beyond it. It also projects points into the image, and fits a camera
-without distortion for undistorting whole pictures.
+without distortion for undistorting whole pictures, which you can turn by a rotation.
 
 Add it to your project with `stet add PATH_TO_THIS_FOLDER lens/undistort`.
 
@@ -74,6 +74,31 @@ fn main() {
 
 A fit takes about 10 ms at most. A table of 5472 by 3648 takes about a second, and 24 bytes an entry.
 
+## A turned view
+To line up the rows of a stereo pair, or to pan or tilt, turn a view by a 3 by 3 matrix, given row by
+row. **The matrix takes a direction in the camera's frame to the same direction in the view's frame,**
+as a stereo calibration's does. So its last row is where the view looks, in the camera's frame. If
+yours goes the other way, transpose it.
+
+```stet
+import lens/undistort { Calibration, Inverter, Point, View }
+
+fn main() {
+  camera = Calibration { fx: 500.0, fy: 500.0, cx: 320.0, cy: 240.0, k1: -0.3 }
+  view = View(Inverter(camera, 640, 480), 250.0, 250.0, 160.0, 120.0, 320, 240)
+
+  // This looks about 16 degrees to the right.
+  panned = view.turned([[0.96, 0.0, -0.28], [0.0, 1.0, 0.0], [0.28, 0.0, 0.96]])
+  Console.print("{panned.resampling_table().size} entries")  // 76800
+
+  // So the middle of the photo is left of the view's middle.
+  match panned.undistort(Point { x: 320.0, y: 240.0 }) {
+    :ideal(at) => Console.print("{at.x.to_fixed(2)}, {at.y.to_fixed(2)}")  // 87.08, 120.00
+    :refused(reason) => Console.print("{reason}")
+  }
+}
+```
+
 ## Pixel centers
 An image, and a view too, runs from (0, 0) to (width, height), so pixel centers are on halves. If you
 put them on whole numbers, as OpenCV does:
@@ -82,8 +107,8 @@ put them on whole numbers, as OpenCV does:
 - **Take 0.5 off** both coordinates of each pixel or position that you get back, a table's entries
   included, and off a `cx` or `cy` that you read back, such as a fitted view's.
 
-Focal lengths, coefficients, sizes, normalized coordinates, points in space, and a table's columns and
-rows stay as they are.
+Focal lengths, coefficients, sizes, normalized coordinates, points in space, matrices, and a table's
+columns and rows stay as they are.
 
 ## Calls
 | Call | What it does |
@@ -126,6 +151,7 @@ Projecting gives the first `ProjectionRefusal` that applies:
 | `view.camera`, `view.width`, `view.height`, `view.inverter` | Read it back. The camera is a `Calibration` with the view's `fx`, `fy`, `cx` and `cy`, and no distortion. |
 | `view.project(position)` | Projects a position of the view, even one outside its rectangle. |
 | `view.undistort(pixel)`, `view.undistort_all(pixels)` | Undistort to the view's positions, which may lie outside its rectangle. The refusals are an inverter's, and the tolerance still counts distorted pixels. |
+| `view.turned(rows)` | Returns a `TurnedView`, or fails with a `RotationError`. The first view stays as it was. |
 | `view.resampling_table()` | Returns what projecting (i + 0.5, j + 0.5) gives for column i and row j, at index `j * width + i`. Over 100 million entries, it fails with a `TableError`. |
 
 A fitted view has its principal point at the same fractions of its width and height as the
@@ -133,6 +159,22 @@ calibration's. Its focal lengths are the calibration's times one scale, which is
 best, on the safe side. Fitting fails with a `FitError`: `:bad_image_size`,
 `:principal_point_not_inside` unless the calibration's is strictly inside the image, or
 `:out_of_float_range` if floats can't hold the view.
+
+A `TurnedView` has the same fields and calls as a `View`, but is a type of its own. Where you need one
+type for both, turn the plain view by the identity.
+- In its frame, the position (u, v) looks along ((u - cx) / fx, (v - cy) / fy, 1). It projects as a
+  point in that direction does, so it may be `:behind_camera`, or `:outside_image` if the direction
+  overflows.
+- Undistorting returns a `TurnedOutcome`. Its `TurnedRefusal` is one of an inverter's, or else
+  `:behind_view` for a pixel that's 90 degrees or more from where the view looks. Making sure of that
+  takes about 15 times as long as an answer.
+- `turned.rotation` is the `Matrix` as you gave it. Turning again replaces it, and doesn't add to it.
+- A fitted view can be turned, but then it's no longer filled or whole.
+
+A matrix may be rounded. It's rejected with the first `RotationError` that applies:
+1. `:not_finite`, if an entry is NaN or infinite.
+2. `:not_orthonormal`, if its product with its transpose is over 0.001 from the identity in any entry.
+3. `:mirrored`, if its determinant isn't above 0.
 
 ## The model
 The coefficients are OpenCV's `k1, k2, p1, p2, k3`, and each is 0 if you leave it out. Other models,
@@ -146,17 +188,18 @@ such as rational, thin-prism and fisheye ones, aren't supported, and nor is skew
 ## What's proved, and what isn't
 The claims are about floats, so "the model" means the formula above as floats work it out, by Horner's
 rule. Their terms are in definitions.stet, which calls none of the package's code, and projection.stet
-builds the rule for projecting from those. They take a distance to be what std's `hypot` gives.
+builds the rule for projecting from those. They take a distance to be what std's `hypot` gives, and a
+turned view's ray to be what Cramer's rule gives.
 
 **Checked on every call,** with a proof that no answer skips the check:
-- An undistorted point, from an inverter or a view, is finite, and the model sends it to within the
-  tolerance of its pixel.
-- Such a point is within `fold_radius()` of the optical axis.
+- An undistorted point, from an inverter or any view, is finite, and the model sends its ray to
+  within the tolerance of its pixel.
+- That ray is in front of the camera, and within `fold_radius()` of the optical axis.
 - A projected pixel is in the image, and its ray is in front of the camera and within `fold_radius()`.
 
 **Proved:**
 - `distort` computes the model, and `normalize` and `to_pixel` compute their parts of it.
-- An inverter or a view refuses to undistort a pixel as outside the image exactly when it is.
+- An inverter or any view refuses to undistort a pixel as outside the image exactly when it is.
 - They refuse a pixel in the image as beyond the fold exactly when it's outside the fold's outline.
   That's given by a formula of the inverter's own calibration and `fold_radius()`.
 - A finite fold radius is either where the calibration's slope turns negative, to the last float, on
@@ -168,14 +211,18 @@ builds the rule for projecting from those. They take a distance to be what std's
   fold, and it's never set unless some pixel would be.
 - Projecting gives the first refusal that applies, and the model's pixel if none does.
 - A batch has one result for each input, in order, and each is what a single call gives.
-- A table has the projection of each pixel center, row by row, and fails exactly when it would have
-  over 100 million entries.
+- Any view's table has the projection of each pixel center, row by row, and fails exactly when it
+  would have over 100 million entries.
+- Turning succeeds exactly when the matrix passes the three checks above. The new view has that matrix,
+  and the same inverter, camera and size.
+- A pixel is refused as behind a turned view only if some ray that's inside the fold, and lands within
+  the tolerance of it, isn't in front of the view.
 - Building an inverter or a view succeeds exactly when its numbers are in the ranges that NOTES.md
   gives, and a rejection names one that's out of range.
 - A fitted view has the size that you asked for, its principal point at the calibration's fractions,
   and one scale on both focal lengths. A bad size or principal point always fails with that reason.
-- No call panics, and building, undistorting, projecting, fitting and making a table always come to
-  an end.
+- No call panics, and building, undistorting, projecting, fitting, turning and making a table
+  always come to an end.
 
 **Only tested:**
 - That the model's formula is the right one, against values worked out by hand and by another solver.
@@ -190,6 +237,11 @@ builds the rule for projecting from those. They take a distance to be what std's
   is within 0.1% of the best and doesn't depend on the tolerance. The proofs would allow any scale, or
   `:out_of_float_range` for every fit. Fits are compared with known scales, and with scans of random
   and dented lenses. At random extreme sizes and strengths, only the safe side is tested.
+- That a turned view's matrix goes the way that's described, and that Cramer's rule undoes it, against
+  known values and by following random rounded matrices forward.
+- That a turned view answers each pixel that's in front of it, and gives `:behind_view` for the rest.
+  The proofs would allow `:no_convergence` for all of them. It's tested on a whole frame, and on random
+  lenses, rotations and tolerances.
 - That every pixel inside the image and the fold gets an answer. The proofs would allow
   `:no_convergence` for all of them. It's tested on a whole frame, and on random lenses, focal
   lengths, principal points and image sizes, at tolerances from 1e-12 of the longer side to 100 pixels.

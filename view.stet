@@ -21,7 +21,8 @@ pub TableError is Shown {
   }
 }
 
-// A view's rectangle runs from (0, 0) to (width, height), edges included.
+// A view's rectangle runs from (0, 0) to (width, height), edges included. Callers' patterns may
+// name all of its fields, so a new one would break them.
 pub type View {
   pub readonly inverter: Inverter,
   // The view's own focal lengths and principal point. Its coefficients are all 0.
