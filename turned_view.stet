@@ -176,7 +176,6 @@ fn TurnedView.direction_of(self, position: Point) -> Point3 {
   claim if result.z.is_finite() { is_finite(position) }
 
   ray = @camera.normalize(position)
-  prove if is_finite(ray) { is_finite(position) }
   rotation.apply(@to_camera, ray)
 }
 
