@@ -1,6 +1,5 @@
 // Rotations as calibration files give them, which are rounded.
 
-import arrays
 import ./definitions { has_finite_entries, is_finite, is_near_orthonormal, is_rotation }
 import ./point { Point, Point3 }
 
@@ -52,8 +51,12 @@ pub fn undoing(rows: Matrix) -> Matrix {
 pub fn apply(rows: Matrix, ray: Point) -> Point3 {
   claim if result.z.is_finite() { is_finite(ray) }
 
-  [x, y, z] = arrays.map(rows, row => row[0] * ray.x + row[1] * ray.y + row[2])
-  Point3 { x, y, z }
+  [a, b, c] = rows
+  Point3 {
+    x: a[0] * ray.x + a[1] * ray.y + a[2],
+    y: b[0] * ray.x + b[1] * ray.y + b[2],
+    z: c[0] * ray.x + c[1] * ray.y + c[2],
+  }
 }
 
 fn dot(a: [F64; 3], b: [F64; 3]) -> F64 { a[0] * b[0] + a[1] * b[1] + a[2] * b[2] }

@@ -1,4 +1,3 @@
-import arrays
 import random { Rng }
 import ./lenses {
   Tangential, at, at_any_scale, camera_a, lands_at, no_turn, random_camera, random_rotation, within,
@@ -34,9 +33,8 @@ fn random_view(edit rng: Rng, strength: Tangential, tolerance: F64) -> View {
 
 // The plain version: it follows the matrix forward, and needs no inverse.
 fn seen_from(view: TurnedView, point: Point3) -> Point3 {
-  [x, y, z] =
-    arrays.map(view.rotation, row => row[0] * point.x + row[1] * point.y + row[2] * point.z)
-  Point3 { x, y, z }
+  parts = view.rotation.map(row => row[0] * point.x + row[1] * point.y + row[2] * point.z)
+  Point3 { x: parts[0], y: parts[1], z: parts[2] }
 }
 
 test "a turned view keeps the view's numbers, and its matrix as it was given" {
