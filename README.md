@@ -186,37 +186,45 @@ such as rational, thin-prism and fisheye ones, aren't supported, and nor is skew
     distorted v = cy + fy (y R + 2 p2 x y + p1 (r² + 2 y²))
 
 ## What's proved, and what isn't
-The claims are about floats, so "the model" means the formula above as floats work it out, by Horner's
-rule. Their terms are in definitions.stet, which calls none of the package's code, and projection.stet
-builds the rule for projecting from those. They take a distance to be what std's `hypot` gives, and a
-turned view's ray to be what Cramer's rule gives.
+The proofs are about floats, so "the model" means the formula above as floats work it out. They take
+three things on trust, which are **only tested**:
+- **The model's formula** is the right one. It's compared with values worked out by hand and by another
+  solver.
+- **The fold is where the package says.** Below, "inside the fold" means that a ray is within
+  `fold_radius()` of the axis, and "beyond the fold" that a pixel is outside a formula for that circle's
+  distorted outline. So it's only tested that no answer comes from past the lens's real first fold. The
+  radius is compared with formulas, another solver and scans of random lenses, and the outline with a
+  polygon drawn from `distort`.
+- **A turned view looks the way that's described.** The proofs take a position's ray from a formula for
+  the matrix's inverse. It's compared with known values, and with random rounded matrices followed
+  forward.
+
+The claims' terms are in definitions.stet, which calls none of the package's code, and projection.stet.
 
 **Checked on every call,** with a proof that no answer skips the check:
 - An undistorted point, from an inverter or any view, is finite, and the model sends its ray to
   within the tolerance of its pixel.
-- That ray is in front of the camera, and within `fold_radius()` of the optical axis.
-- A projected pixel is in the image, and its ray is in front of the camera and within `fold_radius()`.
+- That ray is in front of the camera, and inside the fold.
+- A projected pixel is in the image, and its ray is in front of the camera and inside the fold.
 
 **Proved:**
 - `distort` computes the model, and `normalize` and `to_pixel` compute their parts of it.
-- An inverter or any view refuses to undistort a pixel as outside the image exactly when it is.
-- They refuse a pixel in the image as beyond the fold exactly when it's outside the fold's outline.
-  That's given by a formula of the inverter's own calibration and `fold_radius()`.
-- A finite fold radius is either where the calibration's slope turns negative, to the last float, on
-  the side where its tangential terms pull inward, or a radius where those terms outweigh the radial
-  ones. Even a real lens can have a radius of the second kind, past its fold.
-- A lens whose slope on that side ends up negative, as with a negative `k1` alone, has a finite fold
-  radius, and it's no farther out than a place where the slope turns negative.
-- The flag is set if (0, 0), (width, 0), (0, height) or (width, height) would be refused as beyond the
-  fold, and it's never set unless some pixel would be.
+- Undistorting refuses a pixel as outside the image exactly when it is, and a pixel in the image as
+  beyond the fold exactly when it is.
+- A lens that turns back for good, as with a negative `k1` alone, gets a finite fold radius.
+- With no tangential terms, a finite fold radius is a place where the model turns back, though it isn't
+  proved to be the first. With them, the proof also allows any radius where they outweigh the radial
+  terms, and even a real lens can have such a radius past its fold.
+- `folds_before_corners` is set if a corner of the image is beyond the fold, and never unless some pixel
+  of the image is.
 - Projecting gives the first refusal that applies, and the model's pixel if none does.
 - A batch has one result for each input, in order, and each is what a single call gives.
 - Any view's table has the projection of each pixel center, row by row, and fails exactly when it
   would have over 100 million entries.
 - Turning succeeds exactly when the matrix passes the three checks above. The new view has that matrix,
   and the same inverter, camera and size.
-- A pixel is refused as behind a turned view only if some ray that's inside the fold, and lands within
-  the tolerance of it, isn't in front of the view.
+- A pixel is refused as behind a turned view only if it's within the tolerance of a ray that's inside
+  the fold and isn't in front of the view.
 - Building an inverter or a view succeeds exactly when its numbers are in the ranges that NOTES.md
   gives, and a rejection names one that's out of range.
 - A fitted view has the size that you asked for, its principal point at the calibration's fractions,
@@ -224,25 +232,17 @@ turned view's ray to be what Cramer's rule gives.
 - No call panics, and building, undistorting, projecting, fitting, turning and making a table
   always come to an end.
 
-**Only tested:**
-- That the model's formula is the right one, against values worked out by hand and by another solver.
-- That the fold radius is the first fold, that no fold is missed when the slope turns positive again,
-  and where a fold on another side is. These are compared with formulas, another solver and
-  brute-force scans of random lenses.
-- That the outline's formula describes the distorted fold circle, against a polygon drawn from
-  `distort`.
+**Also only tested:**
+- That you get an answer at all, for a pixel that's in the image, isn't beyond the fold and isn't behind
+  a turned view. The proofs would allow `:no_convergence` every time. It's tested on whole frames, and on
+  random lenses, cameras and rotations. The random tolerances go up to 100 pixels, and down to 1e-12 of
+  the image's longer side for an inverter, or 1e-6 pixels for a turned view.
+- That a pixel behind a turned view gets `:behind_view`. One that's within the tolerance of being in
+  front may get a position instead.
 - That the flag is set when the fold cuts an edge and no corner, which takes tangential terms far
   beyond a real lens's.
 - That a filled view has no blank, that a whole view cuts off no ray that projects, and that the scale
   is within 0.1% of the best and doesn't depend on the tolerance. The proofs would allow any scale, or
   `:out_of_float_range` for every fit. Fits are compared with known scales, and with scans of random
-  and dented lenses. At random extreme sizes and strengths, only the safe side is tested.
-- That a turned view's matrix goes the way that's described, and that Cramer's rule undoes it, against
-  known values and by following random rounded matrices forward.
-- That a turned view answers each pixel that's in front of it, and gives `:behind_view` for the rest.
-  The proofs would allow `:no_convergence` for all of them. It's tested on a whole frame, and on random
-  lenses, rotations and tolerances.
-- That every pixel inside the image and the fold gets an answer. The proofs would allow
-  `:no_convergence` for all of them. It's tested on a whole frame, and on random lenses, focal
-  lengths, principal points and image sizes, at tolerances from 1e-12 of the longer side to 100 pixels.
+  lenses. At extreme sizes and strengths, only the safe side is tested.
 - The default tolerance, and the finest one, for images with a longer side of 500 to 16,000 pixels.
