@@ -52,3 +52,56 @@ README.md or NOTES.md names each of these, so they aren't bugs, but they could h
   (-1407106.2, 120). The README's section on views gives no such exception.
 - **A turned view can't be passed where a `View` is expected,** though the ticket says that turning
   "gives a new view". This is already the first open question in NOTES.md.
+
+## 2027-01-07, a second look, at 41aa606
+One small bug: a crop doesn't reach the README's finest tolerance. No wrong point, panic or slow call
+was seen. The code is the same as in the review above, so its bug still stands.
+
+### What I tried
+All of it went through callers in other projects.
+- **Other versions and builds.** 2,000 random lenses with 200 pixels each gave the same bits before
+  views were added, before turning was added, and now. So did their fits and tables, in the last two.
+  The development, plain, release and JavaScript builds all agree.
+- **A caller's side.** Eight ways to forge or edit an inverter or a view don't compile. Refusals and
+  failures print their messages, table sizes that overflow fail, eight tasks can share a turned view,
+  and `stet prove deps` passes.
+- **Ties.** Nine lenses whose slope just touches 0 get a fold exactly when exact arithmetic gives one.
+  I also tried corners and edges exactly on the fold, and exact quarter turns.
+- **Known answers.** 58,000 sightings from 300 stereo rigs, with pixel centers on whole numbers and the
+  README's rule for 0.5, came within 1e-6 of their rectified positions. Mirroring, transposing or
+  enlarging 400 cameras moved their answers and fits to match.
+- **Changing only the tolerance,** from 10 to 1e-300, on 14 cameras that include a telephoto, a line
+  scanner and two crops. The slowest frame took 9 µs a pixel. 600 centered cameras reach the README's
+  finest tolerance, as an inverter, a filled view and a panned view.
+- **The time of 2,000 fits.** The median was 7 ms, and the slowest 20 ms, where the README says about 10.
+
+### Bugs
+1. **A crop of an ordinary camera doesn't reach the README's finest tolerance.**
+   - Input: `Calibration { fx: 4000.0, fy: 4000.0, cx: 2736.0, cy: 1824.0, k1: -0.1 }` at 500 by 500,
+     with a tolerance of 1e-12. That's the top left corner of the first review's frame, and NOTES.md
+     allows a principal point outside the image. Undistort (449, 436).
+   - Right answer: (329.86692390882877, 363.6971099193067), the solution to 50 digits, rounded to
+     floats. It projects to (448.99999999999955, 436), which is within the tolerance, so rule 6 promises
+     an answer. So does the README: "An ordinary lens reaches 2e-15 of the image's longer side, which
+     is 1e-12 pixels for a side of 500."
+   - What happened: `:refused(:no_convergence)`, for that one pixel of 250,000. So the first review's
+     bug isn't only below the README's figure.
+   - A smaller crop is worse. At 128 by 128 and the README's 2.56e-13, 329 of 16,384 pixels are refused,
+     such as (27, 0). On a 64 by 64 crop of a like camera, the rounded solution missed too, for each of
+     100 refusals that I checked. So mending rule 6 wouldn't be enough to make the README's figure true.
+   - It's minor. No crop had a refusal at 1e-9 or at the default tolerance.
+
+### For the owner to decide
+- **A program that says `must not panic` can't be released with this package.** Put that line above the
+  README's first example, and `stet release` fails with an unproved guard at fold.stet:76, and four other
+  places. `--thorough` fails too, and a table adds three more, from view.stet:150. The README's "No call
+  panics" is still proved in the package itself, and the caller is released with
+  `must only panic explicitly`. Should the stricter line work for callers?
+- **A slight tangential term can cost pixels on a side that never folds.** Give A k1 = -0.5, k2 = 0.1126
+  and p2 = 0.001. To the right of the principal point the model never turns back, and (894.438, 240)
+  distorts to (630, 240). But that pixel is `:beyond_fold`, as is 15% of the frame, because of a fold
+  on the left. With p2 = 0, none is. NOTES.md names this, and the lens is flagged.
+- **A true rotation that's rounded to three places is often rejected.** That happened to 22% of 5,000
+  random ones, and to a pan of 6 degrees, with the rows (0.995, 0, -0.105), (0, 1, 0), (0.105, 0, 0.995).
+  None was rejected at four places. It follows the ticket's limit of 0.001, but the README says "A matrix
+  may be rounded" without saying how far.
