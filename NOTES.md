@@ -24,6 +24,7 @@
    tolerance of my pixel.
 10. A view's table, turned or not, is exactly what projecting its pixel centers gives.
 11. A program that uses the package still builds after a change, and gets the same answers.
+12. A program that says `must not panic` can use every call, and be released.
 
 ## Other rules
 - An inverter needs finite focal lengths above 0, a finite principal point, a width and a height of

@@ -24,6 +24,7 @@ fn main() {
 ```
 
 demo/main.stet does the same for a list of pixels. One core does about 4 million pixels a second.
+A program that says `must not panic` can use every call, and be released.
 
 ## An overlay
 The bare model would draw the second of these points in the middle of the picture, and the third on

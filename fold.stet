@@ -71,10 +71,10 @@ pub fn Circle.tight_spots(self, from: Point, to: Point) -> List<F64> {
   way = @offset_of(to) - start
   square = [start.dot(start), 2.0 * start.dot(way), way.dot(way)]
   shifted = [square[0] - 2.0 * @drift.dot(start), square[1] - 2.0 * @drift.dot(way), square[2]]
-  var excess = polynomial.product(shifted, shifted)
-  for power, coefficient in square {
-    excess[power] -= @radial_factor * @radial_factor * coefficient
-  }
+  excess = polynomial.sum(
+    polynomial.product(shifted, shifted),
+    polynomial.product([-(@radial_factor * @radial_factor)], square),
+  )
 
   polynomial.sign_changes(polynomial.derivative(excess, 1)).filter(part => part <= 1.0)
 }
@@ -131,12 +131,12 @@ fn folds_at_vertex(lens: Calibration) -> List<F64> {
   unit = unit_exponent(lens)
   q = tangential(lens).length().ldexp(unit)
   (k1, k2, k3) = (lens.k1.ldexp(2 * unit), lens.k2.ldexp(4 * unit), lens.k3.ldexp(6 * unit))
-  var determinant = polynomial.product(
+  radial = polynomial.product(
     [2.0 * k1, 0.0, 4.0 * k2, 0.0, 6.0 * k3],
     [8.0, 0.0, 6.0 * k1, 0.0, 4.0 * k2, 0.0, 2.0 * k3],
   )
 
-  determinant[0] -= 64.0 * q * q
+  determinant = polynomial.sum(radial, [-(64.0 * q * q)])
   radii = polynomial.sign_changes(determinant).map(radius => radius.ldexp(unit))
   radii.filter(radius => is_vertex_a_cosine(lens, radius))
 }
@@ -144,6 +144,8 @@ fn folds_at_vertex(lens: Calibration) -> List<F64> {
 // Returns the power of two that's about the radius where the distortion first gets strong, or 0 if
 // that radius is under 1.
 fn unit_exponent(lens: Calibration) -> Int {
+  claim 0 <= result <= 1100  // The range that `frexp` gives
+
   radial = max(lens.k1.abs(), max(lens.k2.abs().sqrt(), lens.k3.abs().cbrt())).sqrt()
   (_, exponent) = max(radial, tangential(lens).length()).frexp()
   max(-exponent, 0)

@@ -41,8 +41,7 @@ pub type TurnedView {
   // It takes a direction in the camera's frame to the same direction in the view's frame.
   pub readonly rotation: Matrix,
   to_camera: Matrix,
-}
-  claim @width > 0 and @height > 0
+} where width > 0 and height > 0
   claim identical(@to_camera, rotation.undoing(@rotation))
 
 pub fn build(
@@ -52,7 +51,7 @@ pub fn build(
   height: Int,
   rows: Matrix,
 ) -> TurnedView fails RotationError {
-  proved require width > 0 and height > 0
+  require width > 0 and height > 0
 
   rotation.check(rows)
   TurnedView { inverter, camera, width, height, rotation: rows, to_camera: rotation.undoing(rows) }

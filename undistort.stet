@@ -148,6 +148,8 @@ pub fn Inverter.new(
 }
 
 internal fn check_camera(camera: Calibration, width: Int, height: Int) fails SetupError {
+  claim if succeeds { width > 0 and height > 0 }
+
   Calibration { fx, fy, cx, cy, k1, k2, p1, p2, k3 } = camera
   if not (is_positive(fx) and is_positive(fy)) { fail :bad_focal_length }
   if not (cx.is_finite() and cy.is_finite()) { fail :bad_principal_point }

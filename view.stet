@@ -29,8 +29,7 @@ pub type View {
   pub readonly camera: Calibration,
   pub readonly width: Int,
   pub readonly height: Int,
-}
-  claim @width > 0 and @height > 0
+} where width > 0 and height > 0
 
 pub fn View.new(
   inverter: Inverter,
@@ -145,7 +144,7 @@ internal fn tabulate(
   height: Int,
   project: pure fn(Point) -> Projection,
 ) -> List<Projection> fails TableError {
-  proved require width > 0 and height > 0
+  require width > 0 and height > 0
 
   if width > max_table_entries / height { fail :too_many_entries }
 

@@ -7,7 +7,7 @@ package=$PWD
 work=$(mktemp -d)
 trap 'rm -rf "$work"' EXIT
 
-# A caller's build gets no help from claims, so no guard in any call may need one.
+# A caller's build rejects any guard that's left to the prover of claims, whichever call it's in.
 stet check -v undistort.stet > "$work/guards" 2>&1
 if grep ': counted: ' "$work/guards"; then exit 1; fi
 grep 'Guards .* 0 remain' "$work/guards"
