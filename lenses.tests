@@ -20,6 +20,9 @@ pub const dented_lens = Calibration { ..unit_camera, k1: 2.25, k2: -0.6, p2: 0.8
 // corners, at a radius of 1.05409.
 pub const camera_a = Calibration { fx: 500.0, fy: 500.0, cx: 320.0, cy: 240.0, k1: -0.3 }
 
+// An ordinary lens on a camera of 5472 by 3648. A smaller image is a crop of its top left corner.
+pub const camera_b = Calibration { fx: 4000.0, fy: 4000.0, cx: 2736.0, cy: 1824.0, k1: -0.1 }
+
 pub const no_turn: Matrix = [[1.0, 0.0, 0.0], [0.0, 1.0, 0.0], [0.0, 0.0, 1.0]]
 
 // How strong the tangential terms are. Real lenses have slight ones.

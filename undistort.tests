@@ -1,8 +1,9 @@
 import math { tau }
 import random { Rng }
 import ./lenses {
-  Tangential, at, at_any_scale, circle, dented_lens, is_inside, lens_of_any_strength, off_axis_lens,
-  random_camera, random_lens, rescaled, toward, unit_camera, within,
+  Tangential, at, at_any_scale, camera_a, camera_b, circle, dented_lens, is_inside,
+  lens_of_any_strength, off_axis_lens, random_camera, random_lens, rescaled, toward, unit_camera,
+  within,
 }
 
 const pinhole = Calibration { fx: 500.0, fy: 500.0, cx: 320.0, cy: 240.0 }
@@ -252,6 +253,17 @@ test "an ordinary lens reaches a tolerance of 2e-15 of the image's longer side, 
 
   too_fine = Inverter(camera, width, height, 1e-16 * longer_side)
   expect too_fine.undistort_all(pixels).has(:refused(:no_convergence))
+}
+
+test "at a very fine tolerance, a pixel is answered if its rounded solution lands on it" {
+  frame = Inverter(camera_b, 5472, 3648, 1e-12)
+  expect frame.ideal_of(at(480.0, 2910.0)) == at(379.22581271083317, 2958.5109784556894)
+  frame.expect_answer(at(5383.0, 2439.0))
+  Inverter(camera_b, 500, 500, 1e-12).expect_answer(at(449.0, 436.0))
+
+  small = Inverter(camera_a, 640, 480, 1e-13)
+  expect small.ideal_of(at(620.0, 160.0)) == at(679.9370680214935, 144.01678186093505)
+  expect small.ideal_of(at(514.0, 216.0)) == at(524.4052832122171, 214.7127484685917)
 }
 
 test "a tolerance that floats can't reach gives refusals, and never a miss" {
