@@ -2,6 +2,7 @@ import random { Rng }
 import ./lenses {
   Tangential, at, at_any_scale, camera_a, lands_at, no_turn, random_camera, random_rotation, within,
 }
+import ./plain_solution { random_sighting, rounded_solution, tolerance_met }
 import ./view { View }
 
 // It looks about 16 degrees to the right.
@@ -220,6 +221,22 @@ test "any turned view answers each pixel that's in front of it, to within the to
         expect seen_from(view, Point3 { x: ray.x, y: ray.y, z: 1.0 }).z <= 0.0
       }
     }
+  }
+}
+
+test "any turned view answers at the finest tolerance that the rounded solution meets" (
+  seed: Int,
+  strength: Tangential,
+) {
+  var rng = random.new(seed)
+  view = random_view(edit rng, strength, 1e-6).turned(random_rotation(edit rng))
+  lens = view.inverter.calibration
+  for _ in 0..10 {
+    sighting = random_sighting(edit rng, view.inverter) else continue
+    solution = rounded_solution(lens, sighting, view.camera, view.rotation)
+    tolerance = tolerance_met(view.project(solution), sighting.pixel) else continue
+    finest = TurnedView { ..view, inverter: Inverter(lens, 640, 480, tolerance) }
+    expect finest.undistort(sighting.pixel) is :ideal(_)
   }
 }
 

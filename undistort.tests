@@ -2,9 +2,10 @@ import math { tau }
 import random { Rng }
 import ./lenses {
   Tangential, at, at_any_scale, camera_a, camera_b, circle, dented_lens, is_inside,
-  lens_of_any_strength, off_axis_lens, random_camera, random_lens, rescaled, toward, unit_camera,
-  within,
+  lens_of_any_strength, no_turn, off_axis_lens, random_camera, random_lens, rescaled, toward,
+  unit_camera, within,
 }
+import ./plain_solution { Sighting, random_sighting, rounded_solution, tolerance_met }
 
 const pinhole = Calibration { fx: 500.0, fy: 500.0, cx: 320.0, cy: 240.0 }
 
@@ -264,6 +265,27 @@ test "at a very fine tolerance, a pixel is answered if its rounded solution land
   small = Inverter(camera_a, 640, 480, 1e-13)
   expect small.ideal_of(at(620.0, 160.0)) == at(679.9370680214935, 144.01678186093505)
   expect small.ideal_of(at(514.0, 216.0)) == at(524.4052832122171, 214.7127484685917)
+}
+
+test "the plain version rounds a solution as a solver with 50 digits does" {
+  sighting = Sighting { pixel: at(449.0, 436.0), ray: camera_b.normalize(at(329.8669, 363.6971)) }
+  expect rounded_solution(camera_b, sighting, camera_b, no_turn)
+    == at(329.86692390882877, 363.6971099193067)
+}
+
+test "any inverter answers at the finest tolerance that the rounded solution meets" (
+  seed: Int,
+  strength: Tangential,
+) {
+  var rng = random.new(seed)
+  inverter = random_inverter(edit rng, strength)
+  lens = inverter.calibration
+  for _ in 0..10 {
+    sighting = random_sighting(edit rng, inverter) else continue
+    solution = rounded_solution(lens, sighting, lens, no_turn)
+    tolerance = tolerance_met(inverter.project(solution), sighting.pixel) else continue
+    Inverter { ..inverter, tolerance }.expect_answer(sighting.pixel)
+  }
 }
 
 test "a tolerance that floats can't reach gives refusals, and never a miss" {

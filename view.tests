@@ -1,5 +1,6 @@
 import random
-import ./lenses { Tangential, at, at_any_scale, camera_a, lands_at, random_camera, within }
+import ./lenses { Tangential, at, at_any_scale, camera_a, lands_at, no_turn, random_camera, within }
+import ./plain_solution { random_sighting, rounded_solution, tolerance_met }
 
 fn inverter_a() -> Inverter { Inverter(camera_a, 640, 480) }
 
@@ -75,6 +76,24 @@ test "any view refuses what its inverter does, and counts the tolerance in disto
       }
       :refused(reason) => expect inverter.undistort(pixel) == :refused(reason)
     }
+  }
+}
+
+test "any view answers at the finest tolerance that the rounded solution meets" (
+  seed: Int,
+  strength: Tangential,
+) {
+  var rng = random.new(seed)
+  lens = random_camera(edit rng, strength, at(640.0, 480.0))
+  (fx, fy) = (at_any_scale(edit rng, 1.0, 1e9), at_any_scale(edit rng, 1.0, 1e9))
+  (cx, cy) = (within(edit rng, 500.0), within(edit rng, 500.0))
+  view = View(Inverter(lens, 640, 480), fx, fy, cx, cy, 320, 240)
+  for _ in 0..10 {
+    sighting = random_sighting(edit rng, view.inverter) else continue
+    solution = rounded_solution(lens, sighting, view.camera, no_turn)
+    tolerance = tolerance_met(view.project(solution), sighting.pixel) else continue
+    finest = View { ..view, inverter: Inverter(lens, 640, 480, tolerance) }
+    expect finest.undistort(sighting.pixel) is :ideal(_)
   }
 }
 
