@@ -132,7 +132,7 @@ the model is almost flat, so the ideal point is much less certain than that.
 |-|-|
 | `:outside_image` | The pixel isn't within (0, 0) to (width, height), edges included, or is NaN. |
 | `:beyond_fold` | The pixel is in the image, but no ideal point within the fold radius distorts to it. |
-| `:no_convergence` | No point was found within the tolerance, as when that's finer than floats can resolve. |
+| `:no_convergence` | No point was found within the tolerance, and even the true solution misses it once it's rounded to floats. |
 
 The finest tolerance grows with the image. An ordinary lens reaches 2e-15 of the image's longer side,
 which is 1e-12 pixels for a side of 500, and 8e-12 for 4,000.
@@ -238,6 +238,8 @@ The claims' terms are in definitions.stet, which calls none of the package's cod
   a turned view. The proofs would allow `:no_convergence` every time. It's tested on whole frames, and on
   random lenses, cameras and rotations. The random tolerances go up to 100 pixels, and down to 1e-12 of
   the image's longer side for an inverter, or 1e-6 pixels for a turned view.
+- That you get an answer at any finer tolerance that the rounded solution meets. Inverters and both
+  kinds of view are compared with a solver in big integers.
 - That a pixel behind a turned view gets `:behind_view`. One that's within the tolerance of being in
   front may get a position instead.
 - That the flag is set when the fold cuts an edge and no corner, which takes tangential terms far

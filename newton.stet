@@ -30,6 +30,20 @@ pub fn solve(lens: Calibration, target: Point, start: Point, radius: F64, tolera
   estimate.point
 }
 
+// Returns the full Newton step for a miss that the caller has worked out.
+pub fn step_from(lens: Calibration, point: Point, miss: Point) -> Point {
+  Estimate { along_x, along_y, .. } = estimate_at(lens, point, point)
+
+  // Scaling leaves the step as it is, and keeps the determinant from overflowing.
+  scale = along_x.length()
+  Estimate {
+    point,
+    miss: miss / scale,
+    along_x: along_x / scale,
+    along_y: along_y / scale,
+  }.newton_step()
+}
+
 // Takes one Newton step. A full one can cross the fold and settle on a second solution there, or
 // overshoot and cycle, so it's halved until it stays inside and lands nearer.
 fn improve(lens: Calibration, estimate: Estimate, target: Point, radius: F64) -> Estimate? {

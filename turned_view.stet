@@ -9,6 +9,7 @@ import ./definitions {
 import ./point { Point, Point3 }
 import ./projection { Projection }
 import ./rotation { Matrix, RotationError }
+import ./solution
 import ./undistort { Inverter, Refusal }
 import ./view { TableError }
 
@@ -105,24 +106,24 @@ pub fn TurnedView.undistort(self, pixel: Point) -> TurnedOutcome {
     any ray: Point { @lands_on(ray, pixel) and depth_after(@rotation, ray) <= 0.0 }
   }
 
-  ray = match @inverter.undistort_into(unit_camera, pixel) {
-    :ideal(found) => found
-    :refused(:outside_image) => return :refused(:outside_image)
-    :refused(:beyond_fold) => return :refused(:beyond_fold)
-    :refused(:no_convergence) => return :refused(:no_convergence)
+  if not @inverter.is_in_image(pixel) { return :refused(:outside_image) }
+  if @inverter.is_beyond_fold(pixel) { return :refused(:beyond_fold) }
+
+  if @inverter.solve(unit_camera, pixel) is some(ray) {
+    if @position_of(ray, pixel) is some(position) { return :ideal(position) }
+
+    // That ray is only within the tolerance. So it may be behind the view when the true one isn't,
+    // or leave no room for rounding.
+    closer = @inverter.solve_closely(unit_camera, pixel) else ray
+    proof is_its_own_ray(closer)
+    prove @lands_on(closer, pixel)
+    prove identical(rotation.apply(@rotation, closer).z, depth_after(@rotation, closer))
+    if @position_of(closer, pixel) is some(position) { return :ideal(position) }
+    if rotation.apply(@rotation, closer).z <= 0.0 { return :refused(:behind_view) }
   }
 
-  if @position_of(ray, pixel) is some(position) { return :ideal(position) }
-
-  // That ray is only within the tolerance. So it may be behind the view when the true one isn't, or
-  // leave no room for rounding.
-  closer = @inverter.solve_closely(unit_camera, pixel) else ray
-  proof is_its_own_ray(closer)
-  prove @lands_on(closer, pixel)
-  prove identical(rotation.apply(@rotation, closer).z, depth_after(@rotation, closer))
-  if @position_of(closer, pixel) is some(position) { return :ideal(position) }
-
-  :refused(if rotation.apply(@rotation, closer).z <= 0.0 { :behind_view } else { :no_convergence })
+  position = @checked(@rounded_solution(pixel), pixel) else return :refused(:no_convergence)
+  :ideal(position)
 }
 
 // Returns one outcome for each pixel, in the same order.
@@ -158,7 +159,16 @@ fn TurnedView.position_of(self, ray: Point, pixel: Point) -> Point? {
   claim if result is some(position) { is_finite(position) and @looks_at(position, pixel) }
 
   seen = rotation.apply(@rotation, ray)
-  position = @camera.to_pixel(Point { x: seen.x, y: seen.y } / seen.z)
+  @checked(@camera.to_pixel(Point { x: seen.x, y: seen.y } / seen.z), pixel)
+}
+
+fn TurnedView.rounded_solution(self, pixel: Point) -> Point {
+  solution.find(@inverter, pixel).turned(@rotation).position_in(@camera)
+}
+
+// Returns a position if following it back leads to the pixel.
+fn TurnedView.checked(self, position: Point, pixel: Point) -> Point? {
+  claim if result is some(answer) { is_finite(answer) and @looks_at(answer, pixel) }
 
   // A ray that's behind the view gets the position of its opposite, which is behind the camera.
   Point3 { x, y, z } = @direction_of(position)

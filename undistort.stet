@@ -15,6 +15,7 @@ import ./newton
 import ./point
 import ./projection
 import ./rotation
+import ./solution
 import ./turned_view
 import ./view
 
@@ -239,9 +240,11 @@ pub fn Inverter.undistort(self, pixel: Point) -> Outcome {
 // Undistorts a pixel to a position in `camera`, whose coefficients are ignored.
 internal fn Inverter.undistort_into(self, camera: Calibration, pixel: Point) -> Outcome {
   if not @is_in_image(pixel) { return :refused(:outside_image) }
-  if is_beyond(@fold, @calibration, pixel) { return :refused(:beyond_fold) }
+  if @is_beyond_fold(pixel) { return :refused(:beyond_fold) }
 
-  ideal = @solve(camera, pixel) else return :refused(:no_convergence)
+  found = @solve(camera, pixel)
+    else @checked(camera, solution.find(self, pixel).position_in(camera), pixel)
+  ideal = found else return :refused(:no_convergence)
   :ideal(ideal)
 }
 
@@ -340,7 +343,11 @@ internal fn Inverter.is_in_image(self, pixel: Point) -> Bool {
   0.0 <= pixel.x <= F64(@width) and 0.0 <= pixel.y <= F64(@height)
 }
 
-fn Inverter.solve(self, camera: Calibration, pixel: Point) -> Point? {
+internal fn Inverter.is_beyond_fold(self, pixel: Point) -> Bool {
+  is_beyond(@fold, @calibration, pixel)
+}
+
+internal fn Inverter.solve(self, camera: Calibration, pixel: Point) -> Point? {
   if @solve_from(camera, Point { x: 0.0, y: 0.0 }, pixel) is some(ideal) { return ideal }
 
   // Very strong tangential terms can dent the distorted fold circle, so that the way from the
@@ -355,14 +362,20 @@ internal fn Inverter.solve_closely(self, camera: Calibration, pixel: Point) -> P
   @solve_from(camera, start, pixel)
 }
 
-// Runs Newton's method from a normalized point, and checks its answer just as a caller would.
+// Runs Newton's method from a normalized point.
 fn Inverter.solve_from(self, camera: Calibration, start: Point, pixel: Point) -> Point? {
   claim if result is some(ideal) { is_finite(ideal) }
 
   // Aiming at half of the tolerance leaves room for rounding on the way back to pixels.
   aim = @tolerance / 2.0 / max(@calibration.fx, @calibration.fy)
   found = newton.solve(@calibration, @calibration.normalize(pixel), start, @fold_radius(), aim)
-  ideal = camera.to_pixel(found)
+  @checked(camera, camera.to_pixel(found), pixel)
+}
+
+// Returns a position if it answers the pixel, which it checks just as a caller would.
+fn Inverter.checked(self, camera: Calibration, ideal: Point, pixel: Point) -> Point? {
+  claim if result is some(answer) { is_finite(answer) }
+
   ray = camera.normalize(ideal)
   lands_on_pixel = (@calibration.distort_ray(ray) - pixel).length() <= @tolerance
 
