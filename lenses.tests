@@ -23,6 +23,9 @@ pub const camera_a = Calibration { fx: 500.0, fy: 500.0, cx: 320.0, cy: 240.0, k
 // An ordinary lens on a camera of 5472 by 3648. A smaller image is a crop of its top left corner.
 pub const camera_b = Calibration { fx: 4000.0, fy: 4000.0, cx: 2736.0, cy: 1824.0, k1: -0.1 }
 
+// Its answers overshoot, so for a pixel on an edge they tend to land outside the image.
+pub const pincushion = Calibration { ..camera_a, k1: 0.1 }
+
 pub const no_turn: Matrix = [[1.0, 0.0, 0.0], [0.0, 1.0, 0.0], [0.0, 0.0, 1.0]]
 
 // How strong the tangential terms are. Real lenses have slight ones.
