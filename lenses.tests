@@ -78,6 +78,24 @@ pub fn random_camera(edit rng: Rng, strength: Tangential, size: Point) -> Calibr
   }
 }
 
+// Returns a lens like a real one, whose farthest corner is up to 45 degrees from the axis.
+pub fn ordinary_camera(edit rng: Rng, size: Point, principal: Point) -> Calibration {
+  rest = size - principal
+  farthest = at(max(principal.x, rest.x), max(principal.y, rest.y)).length()
+  fx = farthest * at_any_scale(edit rng, 1.0, 20.0)
+  Calibration {
+    fx,
+    fy: fx * (1.0 + within(edit rng, 0.02)),
+    cx: principal.x,
+    cy: principal.y,
+    k1: within(edit rng, 0.3),
+    k2: within(edit rng, 0.1),
+    k3: within(edit rng, 0.02),
+    p1: within(edit rng, 0.003),
+    p2: within(edit rng, 0.003),
+  }
+}
+
 // Returns the same lens, measured in normalized units that are 2^exponent times as long. It moves
 // each pixel just as before.
 pub fn rescaled(lens: Calibration, exponent: Int) -> Calibration {

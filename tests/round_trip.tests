@@ -1,7 +1,11 @@
 // What undistorting gives has to project back, through the same inverter, view or turned view.
 
-import undistort { Inverter, Matrix, Point, Projection, TurnedView, View }
-import ../lenses { at, lands_at, pincushion }
+import random { Rng }
+import undistort { Calibration, Inverter, Matrix, Point, Projection, TurnedView, View }
+import ../lenses {
+  Tangential, at, at_any_scale, camera_a, lands_at, ordinary_camera, pincushion, random_camera,
+  random_rotation, toward, within,
+}
 
 const pan: Matrix = [[0.96, 0.0, -0.28], [0.0, 1.0, 0.0], [0.28, 0.0, 0.96]]
 
@@ -33,6 +37,46 @@ fn comes_back_turned(view: TurnedView, pixel: Point) -> Bool {
     and is_back(view.project(position), pixel, view.inverter.tolerance)
 }
 
+fn random_size(edit rng: Rng) -> Point {
+  at(at_any_scale(edit rng, 1.0, 16_000.0).round(), at_any_scale(edit rng, 1.0, 16_000.0).round())
+}
+
+fn inverter_of(lens: Calibration, size: Point, tolerance: F64) -> Inverter {
+  Inverter(lens, size.x.to_int_clamped(), size.y.to_int_clamped(), tolerance)
+}
+
+// Returns a coordinate that's on an edge, within the tolerance of one, or anywhere.
+fn random_coordinate(edit rng: Rng, length: F64, tolerance: F64) -> F64 {
+  gap = [0.0, min(tolerance, length), length][rng.below(3)] * rng.float()
+  if rng.chance(0.5) { gap } else { length - gap }
+}
+
+// Expects pixels to come back through an inverter, a view and a turned view. The first is given
+// this tolerance, and the others as much more as the README says that they need.
+fn expect_round_trips(edit rng: Rng, lens: Calibration, size: Point, tolerance: F64) {
+  focal = at(lens.fx, lens.fy) * at_any_scale(edit rng, 0.01, 100.0)
+  center = at(within(edit rng, 1.0), within(edit rng, 1.0)) * at_any_scale(edit rng, 1.0, 1e4)
+  offset = max(center.x.abs() * lens.fx / focal.x, center.y.abs() * lens.fy / focal.y)
+  for_view = max(tolerance, 2e-15 * offset)
+  for_turned = max(for_view, 2e-15 * max(lens.fx, lens.fy))
+  views = [for_view, for_turned, 1e-8].map(each => {
+    View(inverter_of(lens, size, each), focal.x, focal.y, center.x, center.y, 4, 3)
+  })
+
+  (inverter, rows) = (inverter_of(lens, size, tolerance), random_rotation(edit rng))
+  (turned, exact) = (views[1].turned(rows), views[2].turned(rows))
+  for _ in 0..40 {
+    pixel = at(
+      random_coordinate(edit rng, size.x, tolerance),
+      random_coordinate(edit rng, size.y, tolerance),
+    )
+
+    if inverter.undistort(pixel) == :refused(:beyond_fold) { continue }
+    expect comes_back(inverter, pixel) and comes_back_in_view(views[0], pixel)
+    expect comes_back_turned(turned, pixel) or exact.undistort(pixel) == :refused(:behind_view)
+  }
+}
+
 test "a corner undistorts to its solution, and projects back" {
   (inverter, corner) = (Inverter(pincushion, 640, 480), at(0.0, 0.0))
   view = view_v(inverter)
@@ -59,4 +103,50 @@ test "a loose tolerance doesn't widen the image, in either direction" {
   expect inverter.project(at(11.6, 240.0)) == :refused(:outside_image)
   expect lands_at(inverter.project(at(11.8, 240.0)), 0.089973, 240.0)
   expect inverter.undistort(at(-0.1, 240.0)) == :refused(:outside_image)
+}
+
+test "on any camera, view and turned view, an answer projects back" (
+  seed: Int,
+  strength: Tangential,
+) {
+  var rng = random.new(seed)
+  size = random_size(edit rng)
+  lens = random_camera(edit rng, strength, size)
+  expect_round_trips(edit rng, lens, size, at_any_scale(edit rng, 1e-7, 1e5))
+}
+
+test "on an ordinary lens, an answer projects back at the README's finest tolerance" (seed: Int) {
+  var rng = random.new(seed)
+  size = random_size(edit rng)
+  lens = ordinary_camera(edit rng, size, size * at(rng.float(), rng.float()))
+  expect_round_trips(edit rng, lens, size, 2e-15 * max(size.x, size.y))
+}
+
+test "an answer projects back where the fold crosses an edge" (seed: Int) {
+  // The principal point is left of the image, so moving in from the left edge leads to the fold.
+  var rng = random.new(seed)
+  lens = Calibration { ..camera_a, cx: -340.0 * rng.float(), cy: 0.0, p1: within(edit rng, 0.002) }
+  inverter = Inverter(lens, 640, 480, at_any_scale(edit rng, 1e-9, 10.0))
+  var crossing = 0.0
+  for halvings in 0..60 {
+    y = crossing + F64(256).ldexp(-halvings)
+    if y <= 480.0 and inverter.undistort(at(0.0, y)) != :refused(:beyond_fold) { crossing = y }
+  }
+
+  for gap in [0.0, 1e-13, 1e-11, 1e-6] { expect comes_back(inverter, at(0.0, crossing - gap)) }
+}
+
+test "an answer projects back where the side of a turned view crosses an edge" (seed: Int) {
+  // The view looks square to the axis, so its side is a line through the principal point.
+  var rng = random.new(seed)
+  (side, tolerance) = (toward(within(edit rng, 0.6)), at_any_scale(edit rng, 1e-6, 30.0))
+  lens = Calibration { ..pincushion, k1: rng.float() }
+  view = view_v(Inverter(lens, 640, 480, tolerance))
+    .turned([[0.0, 0.0, 1.0], [side.x, side.y, 0.0], [-side.y, side.x, 0.0]])
+  crossing = 240.0 - 320.0 * side.y / side.x
+  for _ in 0..20 {
+    pixel = at(0.0, crossing + within(edit rng, 0.9 * tolerance))
+    expect view.undistort(pixel) is :refused(:behind_view | :outside_image)
+      or comes_back_turned(view, pixel)
+  }
 }
