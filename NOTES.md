@@ -1,12 +1,10 @@
 # Notes
 
 ## Open questions
-- A turned view is a type of its own, `TurnedView`, so it can't be passed where a `View` is expected.
-  A new field in `View` would stop `View { inverter, camera, width, height } = view` from building.
-  Should the two become one type, in a release that may break programs?
-- The ticket on turning doesn't say what a pixel behind a turned view undistorts to. It has no
-  position, so it's refused as `:behind_view`. A new case in `Refusal` would break programs' matches,
-  so a turned view has its own outcome and refusal types. Is that the wanted answer?
+- A pixel that's just behind a turned view may get a position, and keeps it. If all of the image
+  within the tolerance is behind the view too, no position can project back. The ticket asks both that
+  an answered pixel stays answered and that answers project back. It stays answered, and the README
+  names that as a limit. Should it be refused as `:behind_view` instead?
 
 ## Rules that must always hold
 1. A point that I get back, when distorted again, lands within the tolerance of my pixel.
@@ -25,6 +23,8 @@
 10. A view's table, turned or not, is exactly what projecting its pixel centers gives.
 11. A program that uses the package still builds after a change, and gets the same answers.
 12. A program that says `must not panic` can use every call, and be released.
+13. What undistorting gives me projects back to within the tolerance of my pixel, through the same
+    inverter or view, within the README's limits.
 
 ## Other rules
 - An inverter needs finite focal lengths above 0, a finite principal point, a width and a height of
@@ -36,8 +36,8 @@
   the soonest, and it holds in every direction.
 - A pixel within rounding error of the fold may be answered or refused.
 - A view's focal lengths, principal point and size are held to the same ranges as an inverter's.
-- Projecting allows no tolerance at the image's edges. So the answer for a pixel within the tolerance
-  of an edge may be refused as outside the image when it's projected again.
+- Projecting allows no tolerance at the image's edges. An answer that would land outside is moved to
+  land inside. If no such answer is found, the pixel keeps the first one, and isn't refused.
 - A pixel overflows if any step of the model does, so a ray over about 1e154 from the axis never
   projects, even with no distortion.
 - Fitting reports a bad size first, then a principal point that isn't strictly inside the image.

@@ -137,6 +137,15 @@ the model is almost flat, so the ideal point is much less certain than that.
 The finest tolerance grows with the image. An ordinary lens reaches 2e-15 of the image's longer side,
 which is 1e-12 pixels for a side of 500, and 8e-12 for 4,000.
 
+An answer projects back to within the tolerance of its pixel, through the same inverter, view or turned
+view, even from the image's edge. That has two limits, and past them you may get an answer that
+projecting refuses as `:outside_image`:
+- **The tolerance is no finer than the figure above.** For a view, it also has to be at least 2e-15 of
+  the view's `cx` and `cy`, counted in the calibration's pixels, as in `|view cx| * fx / view fx`. For a
+  turned view, it has to be 2e-15 of the calibration's `fx` and `fy` as well.
+- **The pixel isn't behind a turned view.** One that's within the tolerance of being in front may get a
+  position, though all of the image near it is behind.
+
 Projecting gives the first `ProjectionRefusal` that applies:
 1. `:outside_image`, if a coordinate that you gave is NaN or infinite.
 2. `:behind_camera`, if z is 0 or less.
@@ -240,6 +249,8 @@ The claims' terms are in definitions.stet, which calls none of the package's cod
   the image's longer side for an inverter, or 1e-6 pixels for a turned view.
 - That you get an answer at any finer tolerance that the rounded solution meets. Inverters and both
   kinds of view are compared with a solver in big integers.
+- That an answer projects back. It's tested on and near the edges of random images, through both kinds
+  of view, and where the fold or a turned view's side crosses an edge.
 - That a pixel behind a turned view gets `:behind_view`. One that's within the tolerance of being in
   front may get a position instead.
 - That the flag is set when the fold cuts an edge and no corner, which takes tangential terms far

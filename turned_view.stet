@@ -6,6 +6,7 @@ import ./definitions {
   depth_after, distance, distorted_ray, is_finite, is_in_rectangle, is_past_fold, is_rotation,
   normalized, ray_along, turned_back,
 }
+import ./edge
 import ./point { Point, Point3 }
 import ./projection { Projection }
 import ./rotation { Matrix, RotationError }
@@ -109,21 +110,17 @@ pub fn TurnedView.undistort(self, pixel: Point) -> TurnedOutcome {
   if not @inverter.is_in_image(pixel) { return :refused(:outside_image) }
   if @inverter.is_beyond_fold(pixel) { return :refused(:beyond_fold) }
 
-  if @inverter.solve(unit_camera, pixel) is some(ray) {
-    if @position_of(ray, pixel) is some(position) { return :ideal(position) }
+  outcome = @solve(pixel)
+  :ideal(first) = outcome else return outcome
+  answer = edge.bring_inside(
+    @inverter,
+    pixel,
+    first,
+    position => @project(position),
+    spot => @rounded_solution(spot),
+  )
 
-    // That ray is only within the tolerance. So it may be behind the view when the true one isn't,
-    // or leave no room for rounding.
-    closer = @inverter.solve_closely(unit_camera, pixel) else ray
-    proof is_its_own_ray(closer)
-    prove @lands_on(closer, pixel)
-    prove identical(rotation.apply(@rotation, closer).z, depth_after(@rotation, closer))
-    if @position_of(closer, pixel) is some(position) { return :ideal(position) }
-    if rotation.apply(@rotation, closer).z <= 0.0 { return :refused(:behind_view) }
-  }
-
-  position = @checked(@rounded_solution(pixel), pixel) else return :refused(:no_convergence)
-  :ideal(position)
+  :ideal(answer)
 }
 
 // Returns one outcome for each pixel, in the same order.
@@ -152,6 +149,25 @@ pub fn TurnedView.resampling_table(self) -> List<Projection> fails TableError {
   }
 
   view.tabulate(@width, @height, center => @project(center))
+}
+
+// Solves for a pixel that's in the image and inside the fold.
+fn TurnedView.solve(self, pixel: Point) -> TurnedOutcome {
+  if @inverter.solve(unit_camera, pixel) is some(ray) {
+    if @position_of(ray, pixel) is some(position) { return :ideal(position) }
+
+    // That ray is only within the tolerance. So it may be behind the view when the true one isn't,
+    // or leave no room for rounding.
+    closer = @inverter.solve_closely(unit_camera, pixel) else ray
+    proof is_its_own_ray(closer)
+    prove @lands_on(closer, pixel)
+    prove identical(rotation.apply(@rotation, closer).z, depth_after(@rotation, closer))
+    if @position_of(closer, pixel) is some(position) { return :ideal(position) }
+    if rotation.apply(@rotation, closer).z <= 0.0 { return :refused(:behind_view) }
+  }
+
+  position = @checked(@rounded_solution(pixel), pixel) else return :refused(:no_convergence)
+  :ideal(position)
 }
 
 // Returns the position that looks along a ray, if following it back leads to the pixel.

@@ -9,6 +9,7 @@ import ./definitions {
   distance, distorted, is_finite, is_fold_radius, is_in_rectangle, is_past_fold, radius_of,
   stops_before_turning_back,
 }
+import ./edge
 import ./fit
 import ./fold { Circle }
 import ./newton
@@ -242,9 +243,16 @@ internal fn Inverter.undistort_into(self, camera: Calibration, pixel: Point) -> 
   if not @is_in_image(pixel) { return :refused(:outside_image) }
   if @is_beyond_fold(pixel) { return :refused(:beyond_fold) }
 
-  found = @solve(camera, pixel)
-    else @checked(camera, solution.find(self, pixel).position_in(camera), pixel)
-  ideal = found else return :refused(:no_convergence)
+  found = @solve(camera, pixel) else @checked(camera, @rounded_solution(camera, pixel), pixel)
+  first = found else return :refused(:no_convergence)
+  ideal = edge.bring_inside(
+    self,
+    pixel,
+    first,
+    position => projection.of_position(self, camera, position),
+    spot => @rounded_solution(camera, spot),
+  )
+
   :ideal(ideal)
 }
 
@@ -370,6 +378,10 @@ fn Inverter.solve_from(self, camera: Calibration, start: Point, pixel: Point) ->
   aim = @tolerance / 2.0 / max(@calibration.fx, @calibration.fy)
   found = newton.solve(@calibration, @calibration.normalize(pixel), start, @fold_radius(), aim)
   @checked(camera, camera.to_pixel(found), pixel)
+}
+
+fn Inverter.rounded_solution(self, camera: Calibration, pixel: Point) -> Point {
+  solution.find(self, pixel).position_in(camera)
 }
 
 // Returns a position if it answers the pixel, which it checks just as a caller would.

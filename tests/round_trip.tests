@@ -150,3 +150,40 @@ test "an answer projects back where the side of a turned view crosses an edge" (
       or comes_back_turned(view, pixel)
   }
 }
+
+test "an answer only moves if it didn't project back, and then does" (seed: Int) {
+  // In an image that's wider, these pixels are far from any edge.
+  var rng = random.new(seed)
+  lens = Calibration { ..pincushion, k1: within(edit rng, 0.2) }
+  tolerance = each(1e-300, 1e-13, 1e-6, 0.5)
+  (view, wider) =
+    (view_v(Inverter(lens, 640, 480, tolerance)), view_v(Inverter(lens, 700, 480, tolerance)))
+  (panned, wider_panned) = (view.turned(pan), wider.turned(pan))
+  for _ in 0..10 {
+    pixel = at(640.0, 240.0 + within(edit rng, 200.0))
+    if wider.undistort(pixel) is :ideal(first) and view.undistort(pixel) != :ideal(first) {
+      expect view.project(first) is :refused(_) and comes_back_in_view(view, pixel)
+    }
+
+    if wider_panned.undistort(pixel) is :ideal(first) and panned.undistort(pixel) != :ideal(first) {
+      expect panned.project(first) is :refused(_) and comes_back_turned(panned, pixel)
+    }
+  }
+}
+
+test "an answer on an edge that projects back has the bits that it always had" {
+  (inverter, pixel) = (Inverter(pincushion, 640, 480), at(640.0, 101.0))
+  view = view_v(inverter)
+  expect inverter.undistort(pixel) == :ideal(at(626.3320645244912, 106.93700947217414))
+  expect view.undistort(pixel) == :ideal(at(313.1660322622456, 53.46850473608707))
+  expect view.turned(pan).undistort(pixel) == :ideal(at(228.08330722597003, 61.203010886770485))
+}
+
+test "a pixel keeps its answer if the whole image is just behind a turned view" {
+  // The view's side is a pixel left of the image, and the answer lands just past that.
+  lens = Calibration { ..pincushion, k1: 0.0, cx: -2.0 }
+  view = view_v(Inverter(lens, 640, 480, 10.0))
+    .turned([[0.002, 0.0, 1.0], [0.0, 1.0, 0.0], [-1.0, 0.0, 0.002]])
+  expect view.undistort(at(0.0, 240.0)) is :ideal(position)
+    and view.project(position) == :refused(:outside_image)
+}
