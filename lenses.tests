@@ -96,6 +96,9 @@ pub fn ordinary_camera(edit rng: Rng, size: Point, principal: Point) -> Calibrat
   }
 }
 
+// The README's figure for an ordinary lens.
+pub fn finest_tolerance(_camera: Calibration, size: Point) -> F64 { 2e-15 * max(size.x, size.y) }
+
 // Returns the same lens, measured in normalized units that are 2^exponent times as long. It moves
 // each pixel just as before.
 pub fn rescaled(lens: Calibration, exponent: Int) -> Calibration {

@@ -1,9 +1,9 @@
 import math { tau }
 import random { Rng }
 import ./lenses {
-  Tangential, at, at_any_scale, camera_a, camera_b, circle, dented_lens, is_inside,
-  lens_of_any_strength, no_turn, off_axis_lens, random_camera, random_lens, rescaled, toward,
-  unit_camera, within,
+  Tangential, at, at_any_scale, camera_a, camera_b, circle, dented_lens, finest_tolerance,
+  is_inside, lens_of_any_strength, no_turn, off_axis_lens, random_camera, random_lens, rescaled,
+  toward, unit_camera, within,
 }
 import ./plain_solution { Sighting, random_sighting, rounded_solution, tolerance_met }
 
@@ -254,6 +254,14 @@ test "an ordinary lens reaches a tolerance of 2e-15 of the image's longer side, 
 
   too_fine = Inverter(camera, width, height, 1e-16 * longer_side)
   expect too_fine.undistort_all(pixels).has(:refused(:no_convergence))
+}
+
+test "a crop answers every whole-number pixel at the README's finest tolerance" {
+  side = each(64, 128, 500)
+  inverter = Inverter(camera_b, side, side, finest_tolerance(camera_b, at(F64(side), F64(side))))
+  for y in 0..=side {
+    for x in 0..=side { inverter.expect_answer(at(F64(x), F64(y))) }
+  }
 }
 
 test "at a very fine tolerance, a pixel is answered if its rounded solution lands on it" {
