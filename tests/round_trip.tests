@@ -3,8 +3,8 @@
 import random { Rng }
 import undistort { Calibration, Inverter, Matrix, Point, Projection, TurnedView, View }
 import ../lenses {
-  Tangential, at, at_any_scale, camera_a, lands_at, ordinary_camera, pincushion, random_camera,
-  random_rotation, toward, within,
+  Tangential, at, at_any_scale, camera_a, finest_tolerance, lands_at, ordinary_camera, pincushion,
+  random_camera, random_rotation, toward, within,
 }
 
 const pan: Matrix = [[0.96, 0.0, -0.28], [0.0, 1.0, 0.0], [0.28, 0.0, 0.96]]
@@ -118,8 +118,10 @@ test "on any camera, view and turned view, an answer projects back" (
 test "on an ordinary lens, an answer projects back at the README's finest tolerance" (seed: Int) {
   var rng = random.new(seed)
   size = random_size(edit rng)
-  lens = ordinary_camera(edit rng, size, size * at(rng.float(), rng.float()))
-  expect_round_trips(edit rng, lens, size, 2e-15 * max(size.x, size.y))
+  inside = size * at(rng.float(), rng.float())
+  away = at(within(edit rng, 1.0), within(edit rng, 1.0)) * at_any_scale(edit rng, 1.0, 1e9)
+  lens = ordinary_camera(edit rng, size, each(inside, inside + away))
+  expect_round_trips(edit rng, lens, size, finest_tolerance(lens, size))
 }
 
 test "an answer projects back where the fold crosses an edge" (seed: Int) {
