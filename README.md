@@ -134,8 +134,12 @@ the model is almost flat, so the ideal point is much less certain than that.
 | `:beyond_fold` | The pixel is in the image, but no ideal point within the fold radius distorts to it. |
 | `:no_convergence` | No point was found within the tolerance, and even the true solution misses it once it's rounded to floats. |
 
-The finest tolerance grows with the image. An ordinary lens reaches 2e-15 of the image's longer side,
-which is 1e-12 pixels for a side of 500, and 8e-12 for 4,000.
+The finest tolerance grows with the image. An ordinary lens reaches 2e-15 of the longer side of the
+smallest rectangle that holds both the image and the principal point.
+- If the principal point is in the image, that's the image's longer side. It gives 1e-12 pixels for a
+  side of 500, and 8e-12 for 4,000.
+- For a crop of 128 by 128 whose principal point is at (2736, 1824), the side is 2,736. It gives
+  5.472e-12 pixels.
 
 An answer projects back to within the tolerance of its pixel, through the same inverter, view or turned
 view, even from the image's edge. That has two limits, and past them you may get an answer that
@@ -259,4 +263,5 @@ The claims' terms are in definitions.stet, which calls none of the package's cod
   is within 0.1% of the best and doesn't depend on the tolerance. The proofs would allow any scale, or
   `:out_of_float_range` for every fit. Fits are compared with known scales, and with scans of random
   lenses. At extreme sizes and strengths, only the safe side is tested.
-- The default tolerance, and the finest one, for images with a longer side of 500 to 16,000 pixels.
+- The default tolerance, and the finest one. That's tested on images of 1 to 16,000 pixels a side, with
+  the principal point up to 1e9 pixels away, and corners up to 45 degrees from the axis.

@@ -97,7 +97,11 @@ pub fn ordinary_camera(edit rng: Rng, size: Point, principal: Point) -> Calibrat
 }
 
 // The README's figure for an ordinary lens.
-pub fn finest_tolerance(_camera: Calibration, size: Point) -> F64 { 2e-15 * max(size.x, size.y) }
+pub fn finest_tolerance(camera: Calibration, size: Point) -> F64 {
+  width = max(size.x, camera.cx) - min(0.0, camera.cx)
+  height = max(size.y, camera.cy) - min(0.0, camera.cy)
+  2e-15 * max(width, height)
+}
 
 // Returns the same lens, measured in normalized units that are 2^exponent times as long. It moves
 // each pixel just as before.

@@ -59,7 +59,7 @@ fn expect_round_trips(edit rng: Rng, lens: Calibration, size: Point, tolerance: 
   offset = max(center.x.abs() * lens.fx / focal.x, center.y.abs() * lens.fy / focal.y)
   for_view = max(tolerance, 2e-15 * offset)
   for_turned = max(for_view, 2e-15 * max(lens.fx, lens.fy))
-  views = [for_view, for_turned, 1e-8].map(each => {
+  views = [for_view, for_turned, max(1e-8, finest_tolerance(lens, size))].map(each => {
     View(inverter_of(lens, size, each), focal.x, focal.y, center.x, center.y, 4, 3)
   })
 
