@@ -185,7 +185,8 @@ type for both, turn the plain view by the identity.
 - `turned.rotation` is the `Matrix` as you gave it. Turning again replaces it, and doesn't add to it.
 - A fitted view can be turned, but then it's no longer filled or whole.
 
-A matrix may be rounded. It's rejected with the first `RotationError` that applies:
+A matrix may be rounded. A rotation that's rounded to four decimal places is always accepted, and one
+that's rounded to three may not be. A matrix is rejected with the first `RotationError` that applies:
 1. `:not_finite`, if an entry is NaN or infinite.
 2. `:not_orthonormal`, if its product with its transpose is over 0.001 from the identity in any entry.
 3. `:mirrored`, if its determinant isn't above 0.
@@ -257,6 +258,8 @@ The claims' terms are in definitions.stet, which calls none of the package's cod
   of view, and where the fold or a turned view's side crosses an edge.
 - That a pixel behind a turned view gets `:behind_view`. One that's within the tolerance of being in
   front may get a position instead.
+- That a rotation rounded to four places is accepted. That moves its product with its transpose by
+  under 0.0002, and is tested on random rotations.
 - That the flag is set when the fold cuts an edge and no corner, which takes tangential terms far
   beyond a real lens's.
 - That a filled view has no blank, that a whole view cuts off no ray that projects, and that the scale

@@ -118,8 +118,9 @@ pub fn rescaled(lens: Calibration, exponent: Int) -> Calibration {
   }
 }
 
-// Returns any rotation, with each entry off by up to 0.00025, which is close to the most allowed.
-pub fn random_rotation(edit rng: Rng) -> Matrix {
+// Returns any rotation, with each entry off by up to `error`. That's close to the most allowed if
+// it's left out.
+pub fn random_rotation(edit rng: Rng, error: F64 = 0.00025) -> Matrix {
   var rows = no_turn
   for (i, j) in [(0, 1), (1, 2), (2, 0)] {
     turn = toward(tau * rng.float())
@@ -129,7 +130,7 @@ pub fn random_rotation(edit rng: Rng) -> Matrix {
   }
 
   for edit row in rows {
-    for edit entry in row { entry += within(edit rng, 0.00025) }
+    for edit entry in row { entry += within(edit rng, error) }
   }
 
   rows

@@ -1,4 +1,5 @@
-import ./lenses { no_turn }
+import random
+import ./lenses { no_turn, random_rotation }
 
 fn identity_with(row: Size, column: Size, entry: F64) -> Matrix {
   var rows = no_turn
@@ -8,6 +9,16 @@ fn identity_with(row: Size, column: Size, entry: F64) -> Matrix {
 
 test "a rotation that's rounded to four places is accepted" {
   check([[0.9848, 0.0, -0.1736], [0.0, 1.0, 0.0], [0.1736, 0.0, 0.9848]])
+}
+
+test "any rotation is accepted once it's rounded to four places" (seed: Int) {
+  var rng = random.new(seed)
+  var rows = random_rotation(edit rng, error: 0.0)
+  for edit row in rows {
+    for edit entry in row { entry = entry.round_to(4) }
+  }
+
+  check(rows)
 }
 
 test "a matrix that isn't a rotation is rejected, with the reason" {

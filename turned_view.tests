@@ -52,6 +52,12 @@ test "turning again replaces the matrix" {
   expect turned == view_v().turned(roll)
 }
 
+test "a pan of 6 degrees is accepted at four places, and rejected at three" {
+  _ = view_v().turned([[0.9945, 0.0, -0.1045], [0.0, 1.0, 0.0], [0.1045, 0.0, 0.9945]])
+  three_places: Matrix = [[0.995, 0.0, -0.105], [0.0, 1.0, 0.0], [0.105, 0.0, 0.995]]
+  expect view_v().turned(three_places) fails :not_orthonormal
+}
+
 test "neither a view nor a turned one can be turned by a mirror" {
   mirror = [pan[1], pan[0], pan[2]]
   expect view_v().turned(mirror) fails :mirrored
