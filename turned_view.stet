@@ -153,6 +153,10 @@ pub fn TurnedView.resampling_table(self) -> List<Projection> fails TableError {
 
 // Solves for a pixel that's in the image and inside the fold.
 fn TurnedView.solve(self, pixel: Point) -> TurnedOutcome {
+  claim if result is :refused(:behind_view) {
+    any ray: Point { @lands_on(ray, pixel) and depth_after(@rotation, ray) <= 0.0 }
+  }
+
   if @inverter.solve(unit_camera, pixel) is some(ray) {
     if @position_of(ray, pixel) is some(position) { return :ideal(position) }
 
