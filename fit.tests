@@ -229,6 +229,19 @@ test "fitting fails if floats can't hold the view" {
   expect inverter.fit_view(width, height, each(Fit.all)) fails :out_of_float_range
 }
 
+fn fit_message(camera: Calibration, width: Int, height: Int) -> Text {
+  _ = Inverter(camera, 640, 480).fit_view(width, height, :filled) catch e { return "{e}" }
+  panic("the view was fitted")
+}
+
+test "a fit that fails says why, and a bad size comes first" {
+  on_edge = Calibration { ..camera_a, cx: 0.0 }
+  expect fit_message(on_edge, 0, 480) == "the view's width and height must be at least 1"
+  expect fit_message(on_edge, 640, 480) == "the principal point must be strictly inside the image"
+  expect fit_message(Calibration { ..pinhole, fx: 1e308, fy: 1e308 }, 6400, 4800)
+    == "floats can't hold the fitted view"
+}
+
 // Returns a place along a side that may be a hair from either end.
 fn anywhere_along(edit rng: Rng, side: Int) -> F64 {
   part = at_any_scale(edit rng, 1e-15, 0.5)

@@ -64,6 +64,21 @@ test "neither a view nor a turned one can be turned by a mirror" {
   expect view_v().turned(pan).turned(mirror) fails :mirrored
 }
 
+fn turning_message(rows: Matrix) -> Text {
+  _ = view_v().turned(rows) catch e { return "{e}" }
+  panic("the matrix was accepted")
+}
+
+test "a matrix with several faults is rejected for the first, in words" {
+  var rows: Matrix = [[-2.0, 0.0, 0.0], [0.0, 1.0, 0.0], [0.0, 0.0, F64.nan()]]
+  expect turning_message(rows) == "the matrix's entries must be finite"
+  rows[2][2] = 1.0
+  expect turning_message(rows)
+    == "the matrix times its transpose must be within 0.001 of the identity"
+  rows[0][0] = -1.0
+  expect turning_message(rows) == "the matrix's determinant must be above 0"
+}
+
 test "a panned view projects to the right, and the first view stays as it was" {
   view = view_v()
   panned = view.turned(pan)
@@ -193,6 +208,18 @@ test "a pixel that's just in front of the view is answered, however loose the to
   turned = view.turned(to_the_right)
   expect turned.undistort(at(321.0, 240.0)) is :ideal(position)
     and lands_at(turned.project(position), 321.0, 240.0)
+}
+
+test "a pixel that's just behind the view gets a position if the tolerance reaches the front" {
+  // The view's side crosses the middle row at (8.28125, 240).
+  rows: Matrix = [[0.6, 0.0, -0.8], [0.0, 1.0, 0.0], [0.8, 0.0, 0.6]]
+  pixel = at(8.28, 240.0)
+  expect view_v().turned(rows).undistort(pixel) == :refused(:behind_view)
+
+  loose = View(Inverter(camera_a, 640, 480, 0.5), 250.0, 250.0, 160.0, 120.0, 320, 240).turned(rows)
+  expect loose.undistort(pixel) is :ideal(position)
+    and loose.project(position) is :distorted(again)
+    and (again - pixel).length() <= 0.5
 }
 
 test "a pixel is refused if a turned view's positions are too coarse to reach the tolerance" {

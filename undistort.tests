@@ -231,6 +231,30 @@ test "a pixel is refused if its only solution is on the far side of the fold" {
   expect Inverter(lens, 640, 480).undistort(pixel) == :refused(:beyond_fold)
 }
 
+test "a lens that only just fails to fold isn't flagged, and answers where it's almost flat" {
+  inverter = Inverter(Calibration { ..camera_a, k1: -0.5, k2: 0.1126 }, 640, 480)
+  expect inverter.fold_radius() == F64.infinity() and not inverter.folds_before_corners
+  expect (inverter.ideal_of(at(628.0, 240.0)) - at(883.30, 240.0)).length() <= 0.01
+  expect (inverter.ideal_of(at(629.0, 240.0)) - at(956.92, 240.0)).length() <= 0.01
+}
+
+test "a lens that only just folds is flagged, and refuses what's past that" {
+  inverter = Inverter(Calibration { ..camera_a, k1: -0.5, k2: 0.1124 }, 640, 480)
+  expect inverter.fold_radius().is_near(1.137863, 1e-6) and inverter.folds_before_corners
+  expect inverter.undistort(at(each(628.0, 629.0), 240.0)) == :refused(:beyond_fold)
+}
+
+test "one fold radius holds in every direction, even on a side that never folds" {
+  lens = Calibration { ..camera_a, k1: -0.5, k2: 0.1126, p2: 0.001 }
+  inverter = Inverter(lens, 640, 480)
+  expect inverter.fold_radius().is_near(1.109470, 1e-6) and inverter.folds_before_corners
+
+  (ideal, pixel) = (at(894.438, 240.0), at(630.0, 240.0))
+  expect (lens.distort(ideal) - pixel).length() <= 1e-5
+  expect inverter.project(ideal) == :refused(:beyond_fold)
+  expect inverter.undistort(pixel) == :refused(:beyond_fold)
+}
+
 test "a lens that never folds has an infinite fold radius" {
   expect Inverter(webcam, 752, 480).fold_radius() == F64.infinity()
 }
@@ -262,6 +286,15 @@ test "a crop answers every whole-number pixel at the README's finest tolerance" 
   for y in 0..=side {
     for x in 0..=side { inverter.expect_answer(at(F64(x), F64(y))) }
   }
+}
+
+test "a crop refuses a pixel at a tolerance that its rounded solution misses" {
+  (pixel, ideal) = (at(27.0, 0.0), at(-203.777181, -155.384857))
+  sighting = Sighting { pixel, ray: camera_b.normalize(ideal) }
+  solution = rounded_solution(camera_b, sighting, camera_b, no_turn)
+  expect (camera_b.distort(solution) - pixel).length().is_near(4.5e-13, 1e-14)
+  expect Inverter(camera_b, 128, 128, 2.56e-13).undistort(pixel) == :refused(:no_convergence)
+  expect (Inverter(camera_b, 128, 128, 5.472e-12).ideal_of(pixel) - ideal).length() <= 1e-6
 }
 
 test "at a very fine tolerance, a pixel is answered if its rounded solution lands on it" {
@@ -335,6 +368,23 @@ test "a setup that makes no sense is rejected, with the reason" {
 
   expect Inverter(pinhole, 0, 480) fails :bad_image_size
   expect Inverter(pinhole, 640, 0) fails :bad_image_size
+}
+
+fn setup_message(camera: Calibration, width: Int, tolerance: F64) -> Text {
+  _ = Inverter(camera, width, 480, tolerance) catch e { return "{e}" }
+  panic("the setup was accepted")
+}
+
+test "a setup with several faults is rejected for the first, in words" {
+  var camera = Calibration { ..camera_a, fx: 0.0, cx: F64.nan(), k1: 1e101 }
+  expect setup_message(camera, 0, 0.0) == "fx and fy must be finite and above 0"
+  camera.fx = 500.0
+  expect setup_message(camera, 0, 0.0) == "cx and cy must be finite"
+  camera.cx = 320.0
+  expect setup_message(camera, 0, 0.0) == "k1, k2, k3, p1 and p2 must be within 1e+100 of 0"
+  camera.k1 = -0.3
+  expect setup_message(camera, 0, 0.0) == "the image's width and height must be at least 1"
+  expect setup_message(camera, 640, 0.0) == "the tolerance must be finite and above 0"
 }
 
 test "an image can be one pixel, with its principal point elsewhere" {

@@ -118,3 +118,12 @@ test "a view that's too large for a table still projects" {
   expect view.resampling_table() fails :too_many_entries
   expect lands_at(view.project(at(260.0, 170.0)), 508.0, 334.0)
 }
+
+test "a table that's too large says what the limit is" {
+  _ = View { ..half_size_view(), width: 20_000, height: 20_000 }.resampling_table() catch e {
+    expect "{e}" == "a table can't have over 100,000,000 entries"
+    return
+  }
+
+  panic("the table was made")
+}
