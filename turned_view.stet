@@ -10,7 +10,7 @@ import ./edge
 import ./point { Point, Point3 }
 import ./projection { Projection }
 import ./rotation { Matrix, RotationError }
-import ./solution
+import ./wide_ray
 import ./undistort { Inverter, Refusal }
 import ./view { TableError }
 
@@ -183,7 +183,7 @@ fn TurnedView.position_of(self, ray: Point, pixel: Point) -> Point? {
 }
 
 fn TurnedView.rounded_solution(self, pixel: Point) -> Point {
-  solution.find(@inverter, pixel).turned(@rotation).position_in(@camera)
+  wide_ray.of_pixel(@inverter, pixel).turned(@rotation).position_in(@camera)
 }
 
 // Returns a position if following it back leads to the pixel.

@@ -16,7 +16,7 @@ import ./newton
 import ./point
 import ./projection
 import ./rotation
-import ./solution
+import ./wide_ray
 import ./turned_view
 import ./view
 
@@ -381,7 +381,7 @@ fn Inverter.solve_from(self, camera: Calibration, start: Point, pixel: Point) ->
 }
 
 fn Inverter.rounded_solution(self, camera: Calibration, pixel: Point) -> Point {
-  solution.find(self, pixel).position_in(camera)
+  wide_ray.of_pixel(self, pixel).position_in(camera)
 }
 
 // Returns a position if it answers the pixel, which it checks just as a caller would.

@@ -1,5 +1,6 @@
-// Finds a pixel's true solution, and rounds it just once. In floats alone, Newton's method ends a
-// few floats from there, which can be enough to miss a very fine tolerance.
+// Rays in twice a float's precision, for the solver's last resort. In floats alone, Newton's method
+// ends a few floats from a pixel's true solution, which can be enough to miss a very fine
+// tolerance. A wide ray gets close enough that its position is that solution, rounded just once.
 
 import ./calibration { Calibration }
 import ./fold
@@ -13,22 +14,22 @@ import ./wide { Wide }
 const max_steps = 50
 
 // The ray (x, y, 1).
-pub type Ray { x: Wide, y: Wide }
+pub type WideRay { x: Wide, y: Wide }
 
 // Returns the ray that distorts to a pixel that's inside the fold. The caller has to check it.
-pub fn find(inverter: Inverter, pixel: Point) -> Ray {
+pub fn of_pixel(inverter: Inverter, pixel: Point) -> WideRay {
   lens = inverter.calibration
   target_x = Wide(pixel.x).minus(Wide(lens.cx)).over(Wide(lens.fx))
   target_y = Wide(pixel.y).minus(Wide(lens.cy)).over(Wide(lens.fy))
-  start = close_start(lens, inverter.fold_radius(), lens.normalize(pixel))
+  start = first_guess(lens, inverter.fold_radius(), lens.normalize(pixel))
 
-  var ray = Ray { x: Wide(start.x), y: Wide(start.y) }
+  var ray = WideRay { x: Wide(start.x), y: Wide(start.y) }
   for _ in 0..max_steps {
     (x, y) = ray.distorted_by(lens)
     near = Point { x: ray.x.high, y: ray.y.high }
     miss = Point { x: target_x.minus(x).high, y: target_y.minus(y).high }
     step = newton.step_from(lens, near, miss)
-    ray = Ray { x: ray.x.plus(Wide(step.x)), y: ray.y.plus(Wide(step.y)) }
+    ray = WideRay { x: ray.x.plus(Wide(step.x)), y: ray.y.plus(Wide(step.y)) }
     if not (step.length() > 1e-24 * near.length()) { break }
   }
 
@@ -36,7 +37,7 @@ pub fn find(inverter: Inverter, pixel: Point) -> Ray {
 }
 
 // Returns the nearest floats to this ray's position in a camera, whose coefficients are ignored.
-pub fn Ray.position_in(self, camera: Calibration) -> Point {
+pub fn WideRay.position_in(self, camera: Calibration) -> Point {
   Point {
     x: @x.times(Wide(camera.fx)).plus(Wide(camera.cx)).high,
     y: @y.times(Wide(camera.fy)).plus(Wide(camera.cy)).high,
@@ -44,17 +45,17 @@ pub fn Ray.position_in(self, camera: Calibration) -> Point {
 }
 
 // Returns the ray that a matrix takes this one to, or its opposite if that points backward.
-pub fn Ray.turned(self, rows: Matrix) -> Ray {
+pub fn WideRay.turned(self, rows: Matrix) -> WideRay {
   depth = @dot(rows[2])
-  Ray { x: @dot(rows[0]).over(depth), y: @dot(rows[1]).over(depth) }
+  WideRay { x: @dot(rows[0]).over(depth), y: @dot(rows[1]).over(depth) }
 }
 
-fn Ray.dot(self, row: [F64; 3]) -> Wide {
+fn WideRay.dot(self, row: [F64; 3]) -> Wide {
   @x.times(Wide(row[0])).plus(@y.times(Wide(row[1]))).plus(Wide(row[2]))
 }
 
 // Returns a ray that's so close to the solution that no step from it needs to be shortened.
-fn close_start(lens: Calibration, fold_radius: F64, target: Point) -> Point {
+fn first_guess(lens: Calibration, fold_radius: F64, target: Point) -> Point {
   aim = 1e-12 * target.length()
   found = newton.solve(lens, target, Point { x: 0.0, y: 0.0 }, fold_radius, aim)
   (x, y) = lens.distort_normalized(found.x, found.y)
@@ -64,7 +65,7 @@ fn close_start(lens: Calibration, fold_radius: F64, target: Point) -> Point {
 }
 
 // As in fold.stet, the model sends u to u (R + 2 q·u) + r² q, where q = (p2, p1).
-fn Ray.distorted_by(self, lens: Calibration) -> (Wide, Wide) {
+fn WideRay.distorted_by(self, lens: Calibration) -> (Wide, Wide) {
   r2 = @x.times(@x).plus(@y.times(@y))
   var radial = Wide(lens.k3)
   for k in [lens.k2, lens.k1, 1.0] { radial = radial.times(r2).plus(Wide(k)) }
