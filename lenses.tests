@@ -6,6 +6,7 @@ import ./calibration { Calibration }
 import ./point { Point }
 import ./projection { Projection }
 import ./rotation { Matrix }
+import ./undistort { Inverter }
 
 // With this camera, pixels and normalized coordinates are the same.
 pub const unit_camera = Calibration { fx: 1.0, fy: 1.0, cx: 0.0, cy: 0.0 }
@@ -94,6 +95,32 @@ pub fn ordinary_camera(edit rng: Rng, size: Point, principal: Point) -> Calibrat
     p1: within(edit rng, 0.003),
     p2: within(edit rng, 0.003),
   }
+}
+
+// Returns an inverter for an image of up to 20,000 pixels a side, whose tolerance is anything from
+// 1e-12 of the longer side up to 100 pixels.
+pub fn random_inverter(edit rng: Rng, strength: Tangential) -> Inverter {
+  width = at_any_scale(edit rng, 1.0, 20_000.0).to_int_clamped()
+  height = at_any_scale(edit rng, 1.0, 20_000.0).to_int_clamped()
+  camera = random_camera(edit rng, strength, at(F64(width), F64(height)))
+  tolerance = at_any_scale(edit rng, 1e-12 * F64(max(width, height)), 100.0)
+  Inverter(camera, width, height, tolerance)
+}
+
+// Returns a random inverter whose image reaches a little past its fold on every side, or none if
+// its lens doesn't fold nearby.
+pub fn inverter_around_fold(edit rng: Rng, strength: Tangential) -> Inverter? {
+  Inverter { calibration: camera, width, height, tolerance, .. } =
+    random_inverter(edit rng, strength)
+  lens = Calibration { ..camera, fx: 1.0, fy: 1.0, cx: 0.0, cy: 0.0 }
+  radius = Inverter(lens, 1, 1).fold_radius()
+  if radius > 3.0 { return none }
+
+  reach = try circle(radius, 100).map(ray => lens.distort(ray).length()).max()
+  half = at(F64(width), F64(height)) / 2.0
+  focal = half / (1.1 * reach)
+  fitted = Calibration { ..lens, fx: focal.x, fy: focal.y, cx: half.x, cy: half.y }
+  Inverter(fitted, width, height, tolerance)
 }
 
 // The README's figure for an ordinary lens.

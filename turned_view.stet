@@ -6,16 +6,14 @@ import ./definitions {
   depth_after, distance, distorted_ray, is_finite, is_in_rectangle, is_past_fold, is_rotation,
   normalized, ray_along, turned_back,
 }
-import ./edge
+import ./frame { Frame }
 import ./point { Point, Point3 }
 import ./projection { Projection }
 import ./rotation { Matrix, RotationError }
-import ./wide_ray
+import ./solver
 import ./undistort { Inverter, Refusal }
 import ./view { TableError }
-
-// This camera's positions are rays.
-const unit_camera = Calibration { fx: 1.0, fy: 1.0, cx: 0.0, cy: 0.0 }
+import ./wide_ray { WideRay }
 
 // The position may lie outside the view's rectangle.
 pub type TurnedOutcome = ideal(Point) | refused(TurnedRefusal)
@@ -110,17 +108,11 @@ pub fn TurnedView.undistort(self, pixel: Point) -> TurnedOutcome {
   if not @inverter.is_in_image(pixel) { return :refused(:outside_image) }
   if @inverter.is_beyond_fold(pixel) { return :refused(:beyond_fold) }
 
-  outcome = @solve(pixel)
-  :ideal(first) = outcome else return outcome
-  answer = edge.bring_inside(
-    @inverter,
-    pixel,
-    first,
-    position => @project(position),
-    spot => @rounded_solution(spot),
-  )
-
-  :ideal(answer)
+  match solver.find_answer(@inverter, self, pixel) {
+    :found(position) => :ideal(position)
+    :behind_view => :refused(:behind_view)
+    :not_found => :refused(:no_convergence)
+  }
 }
 
 // Returns one outcome for each pixel, in the same order.
@@ -151,52 +143,26 @@ pub fn TurnedView.resampling_table(self) -> List<Projection> fails TableError {
   view.tabulate(@width, @height, center => @project(center))
 }
 
-// Solves for a pixel that's in the image and inside the fold.
-fn TurnedView.solve(self, pixel: Point) -> TurnedOutcome {
-  claim if result is :refused(:behind_view) {
-    any ray: Point { @lands_on(ray, pixel) and depth_after(@rotation, ray) <= 0.0 }
+TurnedView is Frame {
+  fn is_turned(self) -> Bool { true }
+
+  fn position_along(self, ray: Point) -> Point {
+    // Adding 0 turns a -0 into 0. Otherwise its sign could reach the position.
+    seen = rotation.apply(@rotation, ray + Point { x: 0.0, y: 0.0 })
+    @camera.to_pixel(Point { x: seen.x, y: seen.y } / seen.z)
   }
 
-  if @inverter.solve(unit_camera, pixel) is some(ray) {
-    if @position_of(ray, pixel) is some(position) { return :ideal(position) }
+  fn nearest_position(self, ray: WideRay) -> Point { ray.turned(@rotation).position_in(@camera) }
 
-    // That ray is only within the tolerance. So it may be behind the view when the true one isn't,
-    // or leave no room for rounding.
-    closer = @inverter.solve_closely(unit_camera, pixel) else ray
-    proof is_its_own_ray(closer)
-    prove @lands_on(closer, pixel)
-    prove identical(rotation.apply(@rotation, closer).z, depth_after(@rotation, closer))
-    if @position_of(closer, pixel) is some(position) { return :ideal(position) }
-    if rotation.apply(@rotation, closer).z <= 0.0 { return :refused(:behind_view) }
+  fn ray_of(self, position: Point) -> Point? {
+    // A ray that's behind the view gets the position of its opposite, which is behind the camera.
+    Point3 { x, y, z } = @direction_of(position)
+    if z.is_finite() and z > 0.0 { Point { x, y } / z } else { none }
   }
 
-  position = @checked(@rounded_solution(pixel), pixel) else return :refused(:no_convergence)
-  :ideal(position)
-}
+  fn is_behind(self, ray: Point) -> Bool { rotation.apply(@rotation, ray).z <= 0.0 }
 
-// Returns the position that looks along a ray, if following it back leads to the pixel.
-fn TurnedView.position_of(self, ray: Point, pixel: Point) -> Point? {
-  claim if result is some(position) { is_finite(position) and @looks_at(position, pixel) }
-
-  seen = rotation.apply(@rotation, ray)
-  @checked(@camera.to_pixel(Point { x: seen.x, y: seen.y } / seen.z), pixel)
-}
-
-fn TurnedView.rounded_solution(self, pixel: Point) -> Point {
-  wide_ray.of_pixel(@inverter, pixel).turned(@rotation).position_in(@camera)
-}
-
-// Returns a position if following it back leads to the pixel.
-fn TurnedView.checked(self, position: Point, pixel: Point) -> Point? {
-  claim if result is some(answer) { is_finite(answer) and @looks_at(answer, pixel) }
-
-  // A ray that's behind the view gets the position of its opposite, which is behind the camera.
-  Point3 { x, y, z } = @direction_of(position)
-  if not (z.is_finite() and z > 0.0) { return none }
-
-  back = Point { x, y } / z
-  lands_on_pixel = (@inverter.calibration.distort_ray(back) - pixel).length() <= @inverter.tolerance
-  if lands_on_pixel and back.length() <= @inverter.fold_radius() { position } else { none }
+  fn projection_of(self, position: Point) -> Projection { @project(position) }
 }
 
 // Returns the direction that a position looks along, in the camera's frame.
@@ -218,12 +184,4 @@ spec fn TurnedView.looks_at(self, position: Point, pixel: Point) -> Bool {
 spec fn TurnedView.lands_on(self, ray: Point, pixel: Point) -> Bool {
   ray.x.hypot(ray.y) <= @inverter.fold_radius()
     and distance(distorted_ray(@inverter.calibration, ray), pixel) <= @inverter.tolerance
-}
-
-proof fn is_its_own_ray(position: Point) {
-  require is_finite(position)
-  claim identical(normalized(unit_camera, position), position)
-
-  prove identical(position.x - 0.0, position.x) and identical(position.y - 0.0, position.y)
-  prove identical(position.x / 1.0, position.x) and identical(position.y / 1.0, position.y)
 }

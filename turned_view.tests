@@ -279,6 +279,14 @@ test "turning by the identity changes no position" {
     and view.turned(no_turn).undistort(pixel) == :ideal(position)
 }
 
+test "a ray's -0 doesn't reach a turned view's position" {
+  // A focal length this long takes the restart, whose ray keeps the pixel's sign.
+  lens = Calibration { fx: 1e200, fy: 1e200, cx: 0.0, cy: 240.0 }
+  view = View(Inverter(lens, 640, 480), 1e200, 1e200, -0.0, 240.0, 640, 480)
+  turned = view.turned([[1.0, -0.0, -0.0], [0.0, 1.0, 0.0], [0.0, 0.0, 1.0]])
+  expect turned.undistort(at(-0.0, 400.0)) is :ideal(position) and position.x.bits() == 0
+}
+
 test "a turned view's refusals say why" {
   expect TurnedRefusal.all.map(reason => "{reason}") == [
     "the pixel is outside the image",

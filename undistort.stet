@@ -9,14 +9,13 @@ import ./definitions {
   distance, distorted, is_finite, is_fold_radius, is_in_rectangle, is_past_fold, radius_of,
   stops_before_turning_back,
 }
-import ./edge
 import ./fit
 import ./fold { Circle }
-import ./newton
+import ./frame { Unturned }
 import ./point
 import ./projection
 import ./rotation
-import ./wide_ray
+import ./solver
 import ./turned_view
 import ./view
 
@@ -243,17 +242,9 @@ internal fn Inverter.undistort_into(self, camera: Calibration, pixel: Point) -> 
   if not @is_in_image(pixel) { return :refused(:outside_image) }
   if @is_beyond_fold(pixel) { return :refused(:beyond_fold) }
 
-  found = @solve(camera, pixel) else @checked(camera, @rounded_solution(camera, pixel), pixel)
-  first = found else return :refused(:no_convergence)
-  ideal = edge.bring_inside(
-    self,
-    pixel,
-    first,
-    position => projection.of_position(self, camera, position),
-    spot => @rounded_solution(camera, spot),
-  )
-
-  :ideal(ideal)
+  // Nothing is behind a frame that isn't turned, so a search can only fail by not converging.
+  search = solver.find_answer(self, Unturned { inverter: self, camera }, pixel)
+  if search is :found(ideal) { :ideal(ideal) } else { :refused(:no_convergence) }
 }
 
 // Returns one outcome for each pixel, in the same order.
@@ -353,46 +344,4 @@ internal fn Inverter.is_in_image(self, pixel: Point) -> Bool {
 
 internal fn Inverter.is_beyond_fold(self, pixel: Point) -> Bool {
   is_beyond(@fold, @calibration, pixel)
-}
-
-internal fn Inverter.solve(self, camera: Calibration, pixel: Point) -> Point? {
-  if @solve_from(camera, Point { x: 0.0, y: 0.0 }, pixel) is some(ideal) { return ideal }
-
-  // Very strong tangential terms can dent the distorted fold circle, so that the way from the
-  // center runs into it. Then Newton's method needs a start that's already past the dent. It also
-  // needs a close start if the focal lengths or the coefficients are of an extreme size.
-  @solve_closely(camera, pixel)
-}
-
-// This is slow, but starts from a point that's already about as close as floats can get.
-internal fn Inverter.solve_closely(self, camera: Calibration, pixel: Point) -> Point? {
-  start = fold.locate(@calibration, @fold_radius(), @calibration.normalize(pixel))
-  @solve_from(camera, start, pixel)
-}
-
-// Runs Newton's method from a normalized point.
-fn Inverter.solve_from(self, camera: Calibration, start: Point, pixel: Point) -> Point? {
-  claim if result is some(ideal) { is_finite(ideal) }
-
-  // Aiming at half of the tolerance leaves room for rounding on the way back to pixels.
-  aim = @tolerance / 2.0 / max(@calibration.fx, @calibration.fy)
-  found = newton.solve(@calibration, @calibration.normalize(pixel), start, @fold_radius(), aim)
-  @checked(camera, camera.to_pixel(found), pixel)
-}
-
-fn Inverter.rounded_solution(self, camera: Calibration, pixel: Point) -> Point {
-  wide_ray.of_pixel(self, pixel).position_in(camera)
-}
-
-// Returns a position if it answers the pixel, which it checks just as a caller would.
-fn Inverter.checked(self, camera: Calibration, ideal: Point, pixel: Point) -> Point? {
-  claim if result is some(answer) { is_finite(answer) }
-
-  ray = camera.normalize(ideal)
-  lands_on_pixel = (@calibration.distort_ray(ray) - pixel).length() <= @tolerance
-
-  // This step makes the proof quick.
-  prove if lands_on_pixel { is_finite(@calibration.distort_ray(ray) - pixel) }
-  is_inside_fold = ray.length() <= @fold_radius()
-  if lands_on_pixel and is_inside_fold { ideal } else { none }
 }

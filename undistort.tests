@@ -2,8 +2,8 @@ import math { tau }
 import random { Rng }
 import ./lenses {
   Tangential, at, at_any_scale, camera_a, camera_b, circle, dented_lens, finest_tolerance,
-  is_inside, lens_of_any_strength, no_turn, off_axis_lens, random_camera, random_lens, rescaled,
-  toward, unit_camera, within,
+  is_inside, lens_of_any_strength, no_turn, off_axis_lens, inverter_around_fold, random_inverter,
+  random_lens, rescaled, toward, unit_camera, within,
 }
 import ./plain_solution { Sighting, random_sighting, rounded_solution, tolerance_met }
 
@@ -35,32 +35,6 @@ fn Inverter.ideal_of(self, pixel: Point) -> Point {
 fn inverter_reaching(lens: Calibration, reach: F64) -> Inverter {
   focal = 1000.0 / reach
   Inverter(Calibration { ..lens, fx: focal, fy: 0.7 * focal, cx: 1100.0, cy: 800.0 }, 2200, 1600)
-}
-
-// Returns an inverter for an image of up to 20,000 pixels a side, whose tolerance is anything from
-// 1e-12 of the longer side up to 100 pixels.
-fn random_inverter(edit rng: Rng, strength: Tangential) -> Inverter {
-  width = at_any_scale(edit rng, 1.0, 20_000.0).to_int_clamped()
-  height = at_any_scale(edit rng, 1.0, 20_000.0).to_int_clamped()
-  camera = random_camera(edit rng, strength, at(F64(width), F64(height)))
-  tolerance = at_any_scale(edit rng, 1e-12 * F64(max(width, height)), 100.0)
-  Inverter(camera, width, height, tolerance)
-}
-
-// Returns a random inverter whose image reaches a little past its fold on every side, or none if
-// its lens doesn't fold nearby.
-fn inverter_around_fold(edit rng: Rng, strength: Tangential) -> Inverter? {
-  Inverter { calibration: camera, width, height, tolerance, .. } =
-    random_inverter(edit rng, strength)
-  lens = Calibration { ..camera, fx: 1.0, fy: 1.0, cx: 0.0, cy: 0.0 }
-  radius = Inverter(lens, 1, 1).fold_radius()
-  if radius > 3.0 { return none }
-
-  reach = try circle(radius, 100).map(ray => lens.distort(ray).length()).max()
-  half = at(F64(width), F64(height)) / 2.0
-  focal = half / (1.1 * reach)
-  fitted = Calibration { ..lens, fx: focal.x, fy: focal.y, cx: half.x, cy: half.y }
-  Inverter(fitted, width, height, tolerance)
 }
 
 // Returns an inverter of a random size, whose image lies between two opposite corners that are in
@@ -149,19 +123,6 @@ test "on any camera and at any tolerance, the answers stop at the fold's outline
       } else {
         expect inverter.undistort(pixel) == :refused(:beyond_fold)
       }
-    }
-  }
-}
-
-// The restart would hide a weaker Newton's method from the other tests, and it's far slower.
-test "a real lens needs no restart, even next to the fold" (seed: Int) {
-  var rng = random.new(seed)
-  inverter = inverter_around_fold(edit rng, :slight) else return
-  camera = inverter.calibration
-  for part in [0.3, 0.9, 0.9999] {
-    for ray in circle(inverter.fold_radius() * part, 11) {
-      pixel = camera.distort(camera.to_pixel(ray))
-      expect inverter.solve_from(camera, at(0.0, 0.0), pixel) is not none
     }
   }
 }
