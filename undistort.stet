@@ -10,6 +10,7 @@ import ./definitions {
   stops_before_turning_back,
 }
 import ./fit
+import ./flag
 import ./fold { Circle }
 import ./frame { Unturned }
 import ./point
@@ -83,7 +84,7 @@ pub type Inverter {
   // Whether any of the image is beyond the fold. The inverter still answers for the pixels that
   // aren't, but the calibration can't be trusted near the edges.
   pub readonly folds_before_corners: Bool,
-  fold: Circle?,
+  internal readonly fold: Circle?,
 }
   claim @tolerance.is_finite()
   claim identical(@fold, fold.find(@calibration))
@@ -143,9 +144,16 @@ pub fn Inverter.new(
   check_camera(calibration, width, height)
   if not is_positive(tolerance) { fail :bad_tolerance }
 
-  circle = fold.find(calibration)
-  folds_before_corners = find_pixel_beyond(circle, calibration, width, height) is not none
-  Inverter { calibration, width, height, tolerance, folds_before_corners, fold: circle }
+  unflagged = Inverter {
+    calibration,
+    width,
+    height,
+    tolerance,
+    folds_before_corners: false,
+    fold: fold.find(calibration),
+  }
+
+  Inverter { ..unflagged, folds_before_corners: flag.find_pixel_beyond_fold(unflagged) is not none }
 }
 
 internal fn check_camera(camera: Calibration, width: Int, height: Int) fails SetupError {
@@ -159,53 +167,6 @@ internal fn check_camera(camera: Calibration, width: Int, height: Int) fails Set
 }
 
 fn is_positive(x: F64) -> Bool { x > 0.0 and x.is_finite() }
-
-// Returns a pixel of the image that's beyond the fold, if there's any. The fold's outline has no
-// holes, so it's enough to look along the edges.
-fn find_pixel_beyond(fold_circle: Circle?, lens: Calibration, width: Int, height: Int) -> Point? {
-  proved require width > 0 and height > 0
-
-  claim if result is some(pixel) {
-    0.0 <= pixel.x <= F64(width) and 0.0 <= pixel.y <= F64(height)
-  }
-
-  claim if result is some(pixel) { is_beyond(fold_circle, lens, pixel) }
-  claim if result is none {
-    every x in [0.0, F64(width)] {
-      every y in [0.0, F64(height)] { not is_beyond(fold_circle, lens, Point { x, y }) }
-    }
-  }
-
-  circle = try fold_circle
-  (right, bottom) = (F64(width), F64(height))
-  for y in [0.0, bottom] {
-    for x in [0.0, right] {
-      if is_beyond(circle, lens, Point { x, y }) { return Point { x, y } }
-    }
-  }
-
-  for y in [0.0, bottom] {
-    (from, to) = (lens.normalize(Point { x: 0.0, y }), lens.normalize(Point { x: right, y }))
-    for part in circle.tight_spots(from, to) {
-      pixel = Point { x: part * right, y }
-      if is_beyond(circle, lens, pixel) { return pixel }
-    }
-  }
-
-  for x in [0.0, right] {
-    (from, to) = (lens.normalize(Point { x, y: 0.0 }), lens.normalize(Point { x, y: bottom }))
-    for part in circle.tight_spots(from, to) {
-      pixel = Point { x, y: part * bottom }
-      if is_beyond(circle, lens, pixel) { return pixel }
-    }
-  }
-
-  none
-}
-
-fn is_beyond(fold_circle: Circle?, calibration: Calibration, pixel: Point) -> Bool {
-  fold_circle is some(circle) and not circle.encloses(calibration.normalize(pixel))
-}
 
 // Returns how far from the optical axis the model stays one-to-one, in normalized ideal
 // coordinates. It's infinite if the model never folds.
@@ -343,5 +304,5 @@ internal fn Inverter.is_in_image(self, pixel: Point) -> Bool {
 }
 
 internal fn Inverter.is_beyond_fold(self, pixel: Point) -> Bool {
-  is_beyond(@fold, @calibration, pixel)
+  @fold is some(circle) and not circle.encloses(@calibration.normalize(pixel))
 }
