@@ -68,7 +68,7 @@ pub spec fn is_right_for_point(inverter: Inverter, point: Point3, projection: Pr
   }
 }
 
-pub spec fn is_right_for_ray(inverter: Inverter, ray: Point, projection: Projection) -> Bool {
+spec fn is_right_for_ray(inverter: Inverter, ray: Point, projection: Projection) -> Bool {
   expected = distorted_ray(inverter.calibration, ray)
   if not (ray.x.hypot(ray.y) <= inverter.fold_radius()) {
     projection is :refused(:beyond_fold)

@@ -1,4 +1,7 @@
 // Turns the distorted pixel positions of a calibrated camera into ideal ones, and back.
+//
+// These are an inverter's calls, and the names of all the public types. A view's calls are in
+// view.stet and turned_view.stet. solver.stet tells how an answer is found.
 
 pub module
 
@@ -7,7 +10,7 @@ must not panic
 import ./calibration
 import ./definitions {
   distance, distorted, is_finite, is_fold_radius, is_in_rectangle, is_past_fold, radius_of,
-  stops_before_turning_back,
+  ray_along, stops_before_turning_back,
 }
 import ./fit
 import ./flag
@@ -156,18 +159,6 @@ pub fn Inverter.new(
   Inverter { ..unflagged, folds_before_corners: flag.find_pixel_beyond_fold(unflagged) is not none }
 }
 
-internal fn check_camera(camera: Calibration, width: Int, height: Int) fails SetupError {
-  claim if succeeds { width > 0 and height > 0 }
-
-  Calibration { fx, fy, cx, cy, k1, k2, p1, p2, k3 } = camera
-  if not (is_positive(fx) and is_positive(fy)) { fail :bad_focal_length }
-  if not (cx.is_finite() and cy.is_finite()) { fail :bad_principal_point }
-  if not [k1, k2, p1, p2, k3].all(k => k.abs() <= max_coefficient) { fail :bad_coefficient }
-  if width < 1 or height < 1 { fail :bad_image_size }
-}
-
-fn is_positive(x: F64) -> Bool { x > 0.0 and x.is_finite() }
-
 // Returns how far from the optical axis the model stays one-to-one, in normalized ideal
 // coordinates. It's infinite if the model never folds.
 pub fn Inverter.fold_radius(self) -> F64 {
@@ -179,8 +170,7 @@ pub fn Inverter.fold_radius(self) -> F64 {
 
 // Returns the ideal point that the camera sees at this pixel, or the reason that there's none.
 pub fn Inverter.undistort(self, pixel: Point) -> Outcome {
-  spec in_image =
-    pixel.x >= 0.0 and pixel.x <= F64(@width) and pixel.y >= 0.0 and pixel.y <= F64(@height)
+  spec in_image = is_in_rectangle(@width, @height, pixel)
   spec past_fold = is_past_fold(@calibration, @fold_radius(), pixel)
 
   claim terminates
@@ -196,16 +186,6 @@ pub fn Inverter.undistort(self, pixel: Point) -> Outcome {
   claim if result is :ideal(ideal) { radius_of(@calibration, ideal) <= @fold_radius() }
 
   @undistort_into(@calibration, pixel)
-}
-
-// Undistorts a pixel to a position in `camera`, whose coefficients are ignored.
-internal fn Inverter.undistort_into(self, camera: Calibration, pixel: Point) -> Outcome {
-  if not @is_in_image(pixel) { return :refused(:outside_image) }
-  if @is_beyond_fold(pixel) { return :refused(:beyond_fold) }
-
-  // Nothing is behind a frame that isn't turned, so a search can only fail by not converging.
-  search = solver.find_answer(self, Unturned { inverter: self, camera }, pixel)
-  if search is :found(ideal) { :ideal(ideal) } else { :refused(:no_convergence) }
 }
 
 // Returns one outcome for each pixel, in the same order.
@@ -241,17 +221,10 @@ pub fn Inverter.project_all(self, ideals: [Point]) -> List<Projection> {
 
 // Returns the pixel at which the camera sees a point in its frame, or the reason that it doesn't.
 pub fn Inverter.project_point(self, location: Point3) -> Projection {
-  spec ray = Point { x: location.x / location.z, y: location.y / location.z }
+  spec ray = ray_along(location)
 
   claim terminates
-  claim if not (location.x.is_finite() and location.y.is_finite() and location.z.is_finite()) {
-    result is :refused(:outside_image)
-  } else if location.z <= 0.0 {
-    result is :refused(:behind_camera)
-  } else {
-    projection.is_right_for_ray(self, ray, result)
-  }
-
+  claim projection.is_right_for_point(self, location, result)
   claim if result is :distorted(pixel) {
     is_in_rectangle(@width, @height, pixel)
       and location.z > 0.0
@@ -296,6 +269,28 @@ pub fn Inverter.fit_view(self, width: Int, height: Int, kind: Fit) -> View fails
   }
 
   fit.find_view(self, width, height, kind)
+}
+
+internal fn check_camera(camera: Calibration, width: Int, height: Int) fails SetupError {
+  claim if succeeds { width > 0 and height > 0 }
+
+  Calibration { fx, fy, cx, cy, k1, k2, p1, p2, k3 } = camera
+  if not (is_positive(fx) and is_positive(fy)) { fail :bad_focal_length }
+  if not (cx.is_finite() and cy.is_finite()) { fail :bad_principal_point }
+  if not [k1, k2, p1, p2, k3].all(k => k.abs() <= max_coefficient) { fail :bad_coefficient }
+  if width < 1 or height < 1 { fail :bad_image_size }
+}
+
+fn is_positive(x: F64) -> Bool { x > 0.0 and x.is_finite() }
+
+// Undistorts a pixel to a position in `camera`, whose coefficients are ignored.
+internal fn Inverter.undistort_into(self, camera: Calibration, pixel: Point) -> Outcome {
+  if not @is_in_image(pixel) { return :refused(:outside_image) }
+  if @is_beyond_fold(pixel) { return :refused(:beyond_fold) }
+
+  // Nothing is behind a frame that isn't turned, so a search can only fail by not converging.
+  search = solver.find_answer(self, Unturned { inverter: self, camera }, pixel)
+  if search is :found(ideal) { :ideal(ideal) } else { :refused(:no_convergence) }
 }
 
 // This is false for a NaN.
