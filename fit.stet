@@ -6,7 +6,7 @@
 // dent, is crossed only once by any line out from the principal point, and so is the image's.
 
 import ./bisection
-import ./border
+import ./fit_border
 import ./calibration { Calibration }
 import ./point { Point }
 import ./undistort { Inverter }
@@ -44,8 +44,8 @@ pub fn find_view(inverter: Inverter, width: Int, height: Int, kind: Fit) -> View
     camera = camera_at(inverter, size, scale)
     (top_left, bottom_right) = corner_rays(camera, size)
     match kind {
-      :filled => not border.all_projects(inverter, top_left, bottom_right)
-      :whole => border.none_projects(inverter, top_left, bottom_right + overhang(camera, size))
+      :filled => not fit_border.all_projects(inverter, top_left, bottom_right)
+      :whole => fit_border.none_projects(inverter, top_left, bottom_right + overhang(camera, size))
     }
   })
 

@@ -14,7 +14,7 @@
 // Last, an answer that lands just outside the image is moved inside, so that it projects back.
 
 import ./definitions { distance, distorted_ray, is_finite }
-import ./edge
+import ./image_edge
 import ./fold
 import ./frame { Frame }
 import ./newton
@@ -28,7 +28,7 @@ pub type Search = found(Point) | behind_view | not_found
 pub fn find_answer(inverter: Inverter, frame: any Frame, pixel: Point) -> Search {
   search = try_each_method(inverter, frame, pixel)
   :found(position) = search else return search
-  answer = edge.bring_inside(
+  answer = image_edge.bring_inside(
     inverter,
     pixel,
     position,

@@ -1,8 +1,8 @@
-// Decides whether the rays on the border of a view's rectangle project, without sampling them.
-// Rays are in normalized coordinates.
+// Decides, for fit.stet, whether the rays on the border of a view's rectangle project, without
+// sampling them. Rays are in normalized coordinates.
 //
 // Along a line of rays, each coordinate of the distorted point is a polynomial. Cut where those
-// turn, an edge falls into stretches on which the pixel moves one way in x and one way in y.
+// turn, a segment falls into stretches on which the pixel moves one way in x and one way in y.
 
 import ./bisection
 import ./calibration { Calibration }
@@ -11,9 +11,9 @@ import ./polynomial
 import ./projection
 import ./undistort { Inverter }
 
-// The part of an edge from its point nearest the axis to a corner. Counting from there, and not
-// from a corner, keeps the precision near the axis however long the edge is.
-type HalfEdge {
+// One of the border's eight pieces, from a side's point nearest the axis to a corner. Counting from
+// there, and not from a corner, keeps the precision near the axis however long the side is.
+type Segment {
   start: Point,
   direction: Point,  // Of length 1, at right angles to `start`
   length: F64,
@@ -21,23 +21,23 @@ type HalfEdge {
 
 // Whether every ray on the border projects. The corners have to be on either side of the axis.
 pub fn all_projects(inverter: Inverter, top_left: Point, bottom_right: Point) -> Bool {
-  half_edges(top_left, bottom_right).all(edge => {
-    edge.cuts(inverter.calibration).all(along => {
-      projection.of_ray(inverter, edge.ray_at(along)) is :distorted(_)
+  segments_of_border(top_left, bottom_right).all(segment => {
+    segment.cuts(inverter.calibration).all(along => {
+      projection.of_ray(inverter, segment.ray_at(along)) is :distorted(_)
     })
   })
 }
 
 // Whether no ray on the border projects. The corners have to be on either side of the axis.
 pub fn none_projects(inverter: Inverter, top_left: Point, bottom_right: Point) -> Bool {
-  half_edges(top_left, bottom_right).all(edge => edge.misses_image(inverter))
+  segments_of_border(top_left, bottom_right).all(segment => segment.misses_image(inverter))
 }
 
-fn HalfEdge.misses_image(self, inverter: Inverter) -> Bool {
+fn Segment.misses_image(self, inverter: Inverter) -> Bool {
   if not is_modeled(inverter, @start) { return true }
 
   length = bisection.last_where(0.0, @length, along => is_modeled(inverter, @ray_at(along)))
-  cuts = HalfEdge { ..self, length }.cuts(inverter.calibration)
+  cuts = Segment { ..self, length }.cuts(inverter.calibration)
   for i in 1..cuts.size {
     // On one stretch, the pixel can't come back to a side that it has left. So it misses the image
     // if it reaches a side where it ends before it leaves those where it starts. Unlike a search
@@ -57,7 +57,7 @@ fn is_modeled(inverter: Inverter, ray: Point) -> Bool {
 }
 
 // Whether the rays at two places along it both land past the same edge of the image.
-fn HalfEdge.is_off_same_side(self, inverter: Inverter, one: F64, other: F64) -> Bool {
+fn Segment.is_off_same_side(self, inverter: Inverter, one: F64, other: F64) -> Bool {
   a = inverter.calibration.distort_ray(@ray_at(one))
   b = inverter.calibration.distort_ray(@ray_at(other))
   max(a.x, b.x) < 0.0
@@ -66,23 +66,23 @@ fn HalfEdge.is_off_same_side(self, inverter: Inverter, one: F64, other: F64) -> 
     or min(a.y, b.y) > F64(inverter.height)
 }
 
-fn half_edges(top_left: Point, bottom_right: Point) -> List<HalfEdge> {
-  var edges = List<HalfEdge>()
+fn segments_of_border(top_left: Point, bottom_right: Point) -> List<Segment> {
+  var segments = List<Segment>()
   for x in [top_left.x, bottom_right.x] {
     for y in [top_left.y, bottom_right.y] {
       (across, down) = (Point { x: x.sign(), y: 0.0 }, Point { x: 0.0, y: y.sign() })
-      edges.push(HalfEdge { start: Point { x, y: 0.0 }, direction: down, length: y.abs() })
-      edges.push(HalfEdge { start: Point { x: 0.0, y }, direction: across, length: x.abs() })
+      segments.push(Segment { start: Point { x, y: 0.0 }, direction: down, length: y.abs() })
+      segments.push(Segment { start: Point { x: 0.0, y }, direction: across, length: x.abs() })
     }
   }
 
-  edges
+  segments
 }
 
-fn HalfEdge.ray_at(self, along: F64) -> Point { @start + @direction * along }
+fn Segment.ray_at(self, along: F64) -> Point { @start + @direction * along }
 
 // Returns how far along it the stretches begin and end, in rising order.
-fn HalfEdge.cuts(self, lens: Calibration) -> List<F64> {
+fn Segment.cuts(self, lens: Calibration) -> List<F64> {
   // As in fold.stet, the model sends u to u (R + 2 q·u) + r² q.
   q = Point { x: lens.p2, y: lens.p1 }
   r2 = [@start.dot(@start), 0.0, 1.0]

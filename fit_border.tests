@@ -8,13 +8,13 @@ test "between two cuts, the pixel moves one way in x and one way in y" (
   var rng = random.new(seed)
   lens = random_lens(edit rng, strength)
   corners = (at(rng.float(), rng.float()) * -2.0, at(rng.float(), rng.float()) * 2.0)
-  for edge in half_edges(corners.0, corners.1) {
-    cuts = edge.cuts(lens)
-    expect cuts.first() == 0.0 and cuts.last() == edge.length
+  for segment in segments_of_border(corners.0, corners.1) {
+    cuts = segment.cuts(lens)
+    expect cuts.first() == 0.0 and cuts.last() == segment.length
     for i in 1..cuts.size {
       (from, to) = (cuts[i - 1], cuts[i])
       pixels =
-        List.filled_by(21, j => lens.distort(edge.ray_at(from + (to - from) * F64(j) / 20.0)))
+        List.filled_by(21, j => lens.distort(segment.ray_at(from + (to - from) * F64(j) / 20.0)))
       way = pixels[20] - pixels[0]
       for j in 1..pixels.size {
         step = pixels[j] - pixels[j - 1]
