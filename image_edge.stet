@@ -6,6 +6,22 @@ import ./point { Point }
 import ./projection { Projection }
 import ./undistort { Inverter }
 
+// The least margin is a float's spacing at the image's size, which is 2^-52 of that size. So this
+// many margins, each twice the last, reach across the image.
+const margin_count = 53
+
+// If the tolerance is near that spacing or finer, the margins start at this part of the tolerance
+// instead. That leaves five of them to try.
+const least_margin_part = 1.0 / 16.0
+
+// Spots along an edge keep this part of the tolerance inside it, or of a pixel if that's less. It
+// leaves room for rounding, and gives up almost none of the tolerance.
+const edge_margin_part = 1.0 / 1024.0
+
+// The spots along an edge cut it into this many steps. More would find a thinner sliver that
+// projects, but each spot costs a solution in twice a float's precision.
+const steps_along_edge = 16
+
 // Returns the answer for a pixel if it projects, or else another that projects to within the
 // tolerance. If none is found, the answer stays. `solve` returns the position that lands on a spot.
 pub fn bring_inside(
@@ -56,8 +72,8 @@ fn is_near_edge(inverter: Inverter, pixel: Point) -> Bool {
 // needs.
 fn spots_inward(inverter: Inverter, pixel: Point) -> List<Point> {
   size = size_of(inverter)
-  least = min(F64.epsilon() * max(size.x, size.y), inverter.tolerance / 16.0)
-  margins = List.filled_by(53, doublings => least.ldexp(doublings))
+  least = min(F64.epsilon() * max(size.x, size.y), inverter.tolerance * least_margin_part)
+  margins = List.filled_by(margin_count, doublings => least.ldexp(doublings))
   margins.filter(margin => margin <= inverter.tolerance).map(margin => inset(pixel, size, margin))
 }
 
@@ -66,7 +82,9 @@ fn spots_inward(inverter: Inverter, pixel: Point) -> List<Point> {
 // these are spread over the part of each edge that's within the tolerance.
 fn spots_along_edges(inverter: Inverter, pixel: Point) -> List<Point> {
   size = size_of(inverter)
-  margin = min(inverter.tolerance, 1.0) / 1024.0
+  margin = min(inverter.tolerance, 1.0) * edge_margin_part
+
+  // Setting a spot in from two edges moves it by less than two margins.
   reach = min(inverter.tolerance - 2.0 * margin, size.length())
   (across, down) = (Point { x: 1.0, y: 0.0 }, Point { x: 0.0, y: 1.0 })
   var spots = List<Point>()
@@ -77,7 +95,9 @@ fn spots_along_edges(inverter: Inverter, pixel: Point) -> List<Point> {
 
       half = along * (reach * reach - gap * gap).sqrt()
       (from, to) = (inset(nearest - half, size, margin), inset(nearest + half, size, margin))
-      for step in 0..=16 { spots.push(from + (to - from) * (F64(step) / 16.0)) }
+      for step in 0..=steps_along_edge {
+        spots.push(from + (to - from) * (F64(step) / F64(steps_along_edge)))
+      }
     }
   }
 

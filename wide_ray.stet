@@ -13,6 +13,14 @@ import ./wide { Wide }
 // Most pixels take two steps. Next to the fold, a step only halves the error.
 const max_steps = 50
 
+// How far the first guess may miss, as a part of the target's distance from the center. That's
+// thousands of floats, so Newton's method can reach it, and yet close enough for full steps.
+const guess_precision = 1e-12
+
+// The search ends at a step that's this small a part of the ray. It's a hundred-millionth of a
+// float's spacing, too little to matter to the rounding, and far above a Wide's own error of 1e-32.
+const final_precision = 1e-24
+
 // The ray (x, y, 1).
 pub type WideRay { x: Wide, y: Wide }
 
@@ -30,7 +38,7 @@ pub fn of_pixel(inverter: Inverter, pixel: Point) -> WideRay {
     miss = Point { x: target_x.minus(x).high, y: target_y.minus(y).high }
     step = newton.step_from(lens, near, miss)
     ray = WideRay { x: ray.x.plus(Wide(step.x)), y: ray.y.plus(Wide(step.y)) }
-    if not (step.length() > 1e-24 * near.length()) { break }
+    if not (step.length() > final_precision * near.length()) { break }
   }
 
   ray
@@ -56,7 +64,7 @@ fn WideRay.dot(self, row: [F64; 3]) -> Wide {
 
 // Returns a ray that's so close to the solution that no step from it needs to be shortened.
 fn first_guess(lens: Calibration, fold_radius: F64, target: Point) -> Point {
-  aim = 1e-12 * target.length()
+  aim = guess_precision * target.length()
   found = newton.solve(lens, target, Point { x: 0.0, y: 0.0 }, fold_radius, aim)
   (x, y) = lens.distort_normalized(found.x, found.y)
   if (Point { x, y } - target).length() <= aim { return found }
