@@ -9,11 +9,11 @@ test "the Jacobian agrees with differences of the model" (seed: Int, strength: T
   across = Point { x: 1e-6, y: 0.0 }
   down = Point { x: 0.0, y: 1e-6 }
   for point in circle(rng.float(), 5) {
-    estimate = estimate_at(lens, point, center)
+    (_, jacobian) = linearize(lens, point)
     along_x = (lens.distort(point + across) - lens.distort(point - across)) / 2e-6
     along_y = (lens.distort(point + down) - lens.distort(point - down)) / 2e-6
-    expect (estimate.along_x - along_x).length() < 1e-8
-    expect (estimate.along_y - along_y).length() < 1e-8
+    expect (jacobian.along_x - along_x).length() < 1e-8
+    expect (jacobian.along_y - along_y).length() < 1e-8
   }
 }
 
