@@ -1,10 +1,10 @@
 import math { tau }
 import random { Rng }
 import ./point { Point3 }
-import ./lenses {
-  Tangential, at, at_any_scale, camera_a, dented_lens, lens_of_any_strength, off_axis_lens,
-  random_lens, rescaled, toward,
-}
+import ./test/helpers/cameras { camera_a, dented_lens, off_axis_lens, rescaled }
+import ./test/helpers/geometry { at, toward }
+import ./test/helpers/random_cameras { Tangential, lens_of_any_strength, random_lens }
+import ./test/helpers/random_numbers { at_any_scale }
 
 const pinhole = Calibration { ..camera_a, k1: 0.0 }
 

@@ -1,5 +1,6 @@
 import random
-import ./lenses { Tangential, at, random_lens }
+import ./test/helpers/geometry { at }
+import ./test/helpers/random_cameras { Tangential, random_lens }
 
 test "between two cuts, the pixel moves one way in x and one way in y" (
   seed: Int,

@@ -1,5 +1,7 @@
 import random
-import ./lenses { Tangential, circle, is_inside, off_axis_lens, random_lens, rescaled, unit_camera }
+import ./test/helpers/cameras { off_axis_lens, rescaled, unit_camera }
+import ./test/helpers/geometry { circle, is_inside }
+import ./test/helpers/random_cameras { Tangential, random_lens }
 
 fn radius_of(lens: Calibration) -> F64 { find(lens)?.radius else F64.infinity() }
 

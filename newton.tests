@@ -1,5 +1,7 @@
 import random
-import ./lenses { Tangential, circle, random_lens, unit_camera }
+import ./test/helpers/cameras { unit_camera }
+import ./test/helpers/geometry { circle }
+import ./test/helpers/random_cameras { Tangential, random_lens }
 
 const center = Point { x: 0.0, y: 0.0 }
 

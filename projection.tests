@@ -1,5 +1,8 @@
 import random
-import ./lenses { Tangential, at, camera_a, circle, lands_at, random_camera, unit_camera }
+import ./test/helpers/answers { lands_at }
+import ./test/helpers/cameras { camera_a, unit_camera }
+import ./test/helpers/geometry { at, circle }
+import ./test/helpers/random_cameras { Tangential, random_camera }
 
 const pinhole = Calibration { ..camera_a, k1: 0.0 }
 

@@ -1,5 +1,5 @@
 import random
-import ./lenses { no_turn, random_rotation }
+import ./test/helpers/rotations { no_turn, random_rotation }
 
 fn identity_with(row: Size, column: Size, entry: F64) -> Matrix {
   var rows = no_turn

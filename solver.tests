@@ -1,6 +1,7 @@
 import random
 import ./frame { Unturned }
-import ./lenses { circle, inverter_around_fold }
+import ./test/helpers/geometry { circle }
+import ./test/helpers/random_cameras { inverter_around_fold }
 
 // The restart would hide a weaker Newton's method from the other tests, and it's far slower.
 test "a real lens needs no restart, even next to the fold" (seed: Int) {

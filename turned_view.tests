@@ -1,8 +1,12 @@
 import random { Rng }
-import ./lenses {
-  Tangential, at, at_any_scale, camera_a, lands_at, no_turn, random_camera, random_rotation, within,
-}
-import ./plain_solution { random_sighting, rounded_solution, tolerance_met }
+import ./test/helpers/answers { lands_at }
+import ./test/helpers/cameras { camera_a }
+import ./test/helpers/geometry { at }
+import ./test/helpers/plain_solution { random_sighting, rounded_solution }
+import ./test/helpers/random_cameras { Tangential, random_camera }
+import ./test/helpers/random_numbers { at_any_scale, within }
+import ./test/helpers/rotations { no_turn, random_rotation }
+import ./test/helpers/tolerances { tolerance_met }
 import ./view { View }
 
 // It looks about 16 degrees to the right.

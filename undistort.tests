@@ -1,11 +1,16 @@
 import math { tau }
 import random { Rng }
-import ./lenses {
-  Tangential, at, at_any_scale, camera_a, camera_b, circle, dented_lens, finest_tolerance,
-  is_inside, lens_of_any_strength, no_turn, off_axis_lens, inverter_around_fold, random_inverter,
-  random_lens, rescaled, toward, unit_camera, within,
+import ./test/helpers/cameras {
+  camera_a, camera_b, dented_lens, off_axis_lens, rescaled, unit_camera,
 }
-import ./plain_solution { Sighting, random_sighting, rounded_solution, tolerance_met }
+import ./test/helpers/geometry { at, circle, is_inside, toward }
+import ./test/helpers/plain_solution { Sighting, random_sighting, rounded_solution }
+import ./test/helpers/random_cameras {
+  Tangential, inverter_around_fold, lens_of_any_strength, random_inverter, random_lens,
+}
+import ./test/helpers/random_numbers { at_any_scale, within }
+import ./test/helpers/rotations { no_turn }
+import ./test/helpers/tolerances { finest_tolerance, tolerance_met }
 
 const pinhole = Calibration { fx: 500.0, fy: 500.0, cx: 320.0, cy: 240.0 }
 

@@ -1,6 +1,12 @@
 import random
-import ./lenses { Tangential, at, at_any_scale, camera_a, lands_at, no_turn, random_camera, within }
-import ./plain_solution { random_sighting, rounded_solution, tolerance_met }
+import ./test/helpers/answers { lands_at }
+import ./test/helpers/cameras { camera_a }
+import ./test/helpers/geometry { at }
+import ./test/helpers/plain_solution { random_sighting, rounded_solution }
+import ./test/helpers/random_cameras { Tangential, random_camera }
+import ./test/helpers/random_numbers { at_any_scale, within }
+import ./test/helpers/rotations { no_turn }
+import ./test/helpers/tolerances { tolerance_met }
 
 fn inverter_a() -> Inverter { Inverter(camera_a, 640, 480) }
 

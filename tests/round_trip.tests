@@ -2,10 +2,13 @@
 
 import random { Rng }
 import undistort { Calibration, Inverter, Matrix, Point, Projection, TurnedView, View }
-import ../lenses {
-  Tangential, at, at_any_scale, camera_a, finest_tolerance, lands_at, ordinary_camera, pincushion,
-  random_camera, random_rotation, toward, within,
-}
+import ../test/helpers/answers { lands_at }
+import ../test/helpers/cameras { camera_a, pincushion }
+import ../test/helpers/geometry { at, toward }
+import ../test/helpers/random_cameras { Tangential, ordinary_camera, random_camera }
+import ../test/helpers/random_numbers { at_any_scale, within }
+import ../test/helpers/rotations { random_rotation }
+import ../test/helpers/tolerances { finest_tolerance }
 
 const pan: Matrix = [[0.96, 0.0, -0.28], [0.0, 1.0, 0.0], [0.28, 0.0, 0.96]]
 

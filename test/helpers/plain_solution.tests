@@ -2,12 +2,12 @@
 
 import big { Integer }
 import random { Rng }
-import ./calibration { Calibration }
-import ./lenses { at, at_any_scale }
-import ./point { Point }
-import ./projection { Projection }
-import ./rotation { Matrix }
-import ./undistort { Inverter }
+import /calibration { Calibration }
+import /point { Point }
+import /rotation { Matrix }
+import /undistort { Inverter }
+import ./geometry { at }
+import ./random_numbers { at_any_scale }
 
 // The numbers here count units of 2^-200.
 const places = 200
@@ -23,12 +23,6 @@ pub fn random_sighting(edit rng: Rng, inverter: Inverter) -> Sighting? {
   ray = aim * (radius / aim.length())
   :distorted(pixel) = inverter.project(lens.to_pixel(ray)) else return none
   Sighting { pixel, ray }
-}
-
-// Returns the finest tolerance that a projection meets, or none if it was refused.
-pub fn tolerance_met(projection: Projection, pixel: Point) -> F64? {
-  :distorted(again) = projection else return none
-  max((again - pixel).length(), 1e-300)
 }
 
 // Returns the nearest floats to the position at which a turned camera truly sees the pixel.

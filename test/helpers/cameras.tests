@@ -1,0 +1,37 @@
+// Cameras that several tests use.
+
+import /calibration { Calibration }
+
+// With this camera, pixels and normalized coordinates are the same.
+pub const unit_camera = Calibration { fx: 1.0, fy: 1.0, cx: 0.0, cy: 0.0 }
+
+// The barrel lens of the README, without its tangential term. At 640 by 480, it folds before the
+// corners, at a radius of 1.05409.
+pub const camera_a = Calibration { fx: 500.0, fy: 500.0, cx: 320.0, cy: 240.0, k1: -0.3 }
+
+// Its answers overshoot, so for a pixel on an edge they tend to land outside the image.
+pub const pincushion = Calibration { ..camera_a, k1: 0.1 }
+
+// An ordinary lens on a camera of 5472 by 3648. A smaller image is a crop of its top left corner.
+pub const camera_b = Calibration { fx: 4000.0, fy: 4000.0, cx: 2736.0, cy: 1824.0, k1: -0.1 }
+
+// A lens that first folds to either side of the line of its tangential terms, and not on it.
+pub const off_axis_lens = Calibration { ..unit_camera, k1: 3.41, k2: -1.57, k3: 0.38, p2: 1.0 }
+
+// A lens that folds on that line, with a dent in its outline there.
+pub const dented_lens = Calibration { ..unit_camera, k1: 2.25, k2: -0.6, p2: 0.83 }
+
+// Returns the same lens, measured in normalized units that are 2^exponent times as long. It moves
+// each pixel just as before.
+pub fn rescaled(lens: Calibration, exponent: Int) -> Calibration {
+  Calibration {
+    ..lens,
+    fx: lens.fx.ldexp(exponent),
+    fy: lens.fy.ldexp(exponent),
+    k1: lens.k1.ldexp(2 * exponent),
+    k2: lens.k2.ldexp(4 * exponent),
+    k3: lens.k3.ldexp(6 * exponent),
+    p1: lens.p1.ldexp(exponent),
+    p2: lens.p2.ldexp(exponent),
+  }
+}
