@@ -1,12 +1,12 @@
 import math { tau }
 import random { Rng }
 import ./point { Point3 }
-import ./test/helpers/cameras { camera_a, dented_lens, off_axis_lens, rescaled }
+import ./test/helpers/cameras {
+  barrel, barrel_inverter, dented_lens, half_size_view, off_axis_lens, pinhole, rescaled,
+}
 import ./test/helpers/geometry { at, toward }
 import ./test/helpers/random_cameras { Tangential, lens_of_any_strength, random_lens }
 import ./test/helpers/random_numbers { at_any_scale }
-
-const pinhole = Calibration { ..camera_a, k1: 0.0 }
 
 const off_center = Calibration { fx: 500.0, fy: 400.0, cx: 300.0, cy: 200.0 }
 
@@ -43,7 +43,7 @@ fn zoomed(view: View, factor: F64) -> View {
 }
 
 // Returns an inverter with a wide or a narrow view, whose principal point is anywhere in its image.
-fn random_inverter(edit rng: Rng, lens: Calibration) -> Inverter {
+fn inverter_to_fit(edit rng: Rng, lens: Calibration) -> Inverter {
   (width, height) = (500 + rng.below(1500), 500 + rng.below(1500))
   fx = at_any_scale(edit rng, 200.0, 3000.0)
   camera = Calibration {
@@ -138,12 +138,12 @@ fn expect_best_fits(inverter: Inverter, width: Int, height: Int) {
 
 test "a whole view reaches to where the fold meets the edges, or to the edges' middles" {
   (k1, best) = each((-0.3, 0.666667), (0.2, 1.042407))
-  expect_whole_scale(Inverter(Calibration { ..camera_a, k1 }, 640, 480), 640, 480, best)
+  expect_whole_scale(Inverter(Calibration { ..barrel, k1 }, 640, 480), 640, 480, best)
 }
 
 test "a filled view is held in by the middles of its edges, by the fold or by its corners" {
   (k1, best) = each((-0.3, 0.917976), (-0.5, 0.979796), (0.2, 1.104857))
-  expect_filled_scale(Inverter(Calibration { ..camera_a, k1 }, 640, 480), 640, 480, best)
+  expect_filled_scale(Inverter(Calibration { ..barrel, k1 }, 640, 480), 640, 480, best)
 }
 
 test "a view of another shape keeps the principal point's fractions, and isn't stretched" {
@@ -177,7 +177,7 @@ test "a filled view has no blank, a whole one cuts off no ray, and neither has 0
 ) {
   var rng = random.new(seed)
   lens = random_lens(edit rng, strength)
-  inverter = random_inverter(edit rng, lens)
+  inverter = inverter_to_fit(edit rng, lens)
   expect_best_fits(inverter, 500 + rng.below(1500), 500 + rng.below(1500))
 }
 
@@ -187,7 +187,7 @@ test "both fits are as good when the fold's outline has a dent, whichever way it
   var rng = random.new(seed)
   shape = if rng.chance(0.5) { dented_lens } else { off_axis_lens }
   q = toward(tau * rng.float()) * shape.p2
-  inverter = random_inverter(edit rng, Calibration { ..shape, p1: q.y, p2: q.x })
+  inverter = inverter_to_fit(edit rng, Calibration { ..shape, p1: q.y, p2: q.x })
   expect_best_fits(inverter, 500 + rng.below(1500), 500 + rng.below(1500))
 }
 
@@ -204,15 +204,15 @@ test "the scale is the same in any units" {
 
 test "fitting needs a size" {
   (width, height) = each((0, 480), (640, 0), (-1, -1))
-  expect Inverter(camera_a, 640, 480).fit_view(width, height, each(Fit.all)) fails :bad_image_size
+  expect barrel_inverter().fit_view(width, height, each(Fit.all)) fails :bad_image_size
 }
 
 test "fitting needs the principal point strictly inside the image, and a given view doesn't" {
   (cx, cy) = each((0.0, 240.0), (640.0, 240.0), (320.0, 0.0), (320.0, 480.0), (-5.0, 240.0))
-  inverter = Inverter(Calibration { ..camera_a, cx, cy }, 640, 480)
+  inverter = Inverter(Calibration { ..barrel, cx, cy }, 640, 480)
   expect inverter.fit_view(640, 480, each(Fit.all)) fails :principal_point_not_inside
 
-  view = View(inverter, 250.0, 250.0, 160.0, 120.0, 320, 240)
+  view = half_size_view(inverter)
   expect view.undistort(at(cx.abs(), cy)) is :ideal(_)
 }
 
@@ -220,7 +220,7 @@ test "fitting fails if floats can't hold the view" {
   (camera, width, height) = each(
     // A focal length would overflow.
     (Calibration { ..pinhole, fx: 1e308, fy: 1e308 }, 6400, 4800),
-    (Calibration { ..camera_a, fx: 1e-300, fy: 1e300 }, 6_400_000_000_000, 4_800_000_000_000),
+    (Calibration { ..barrel, fx: 1e-300, fy: 1e300 }, 6_400_000_000_000, 4_800_000_000_000),
     // The principal point would round to the view's edge.
     (Calibration { ..pinhole, cx: 5e-324 }, 64, 48),
   )
@@ -235,7 +235,7 @@ fn fit_message(camera: Calibration, width: Int, height: Int) -> Text {
 }
 
 test "a fit that fails says why, and a bad size comes first" {
-  on_edge = Calibration { ..camera_a, cx: 0.0 }
+  on_edge = Calibration { ..barrel, cx: 0.0 }
   expect fit_message(on_edge, 0, 480) == "the view's width and height must be at least 1"
   expect fit_message(on_edge, 640, 480) == "the principal point must be strictly inside the image"
   expect fit_message(Calibration { ..pinhole, fx: 1e308, fy: 1e308 }, 6400, 4800)

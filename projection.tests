@@ -1,15 +1,13 @@
 import random
 import ./test/helpers/answers { lands_at }
-import ./test/helpers/cameras { camera_a, unit_camera }
+import ./test/helpers/cameras { barrel, barrel_inverter, pinhole, unit_camera }
 import ./test/helpers/geometry { at, circle }
 import ./test/helpers/random_cameras { Tangential, random_camera }
-
-const pinhole = Calibration { ..camera_a, k1: 0.0 }
 
 fn in_space(x: F64, y: F64, z: F64) -> Point3 { Point3 { x, y, z } }
 
 test "an ideal pixel projects, unless it's beyond the fold or lands outside the image" {
-  inverter = Inverter(camera_a, 640, 480)
+  inverter = barrel_inverter()
   ideals = [at(520.0, 340.0), at(1220.0, 240.0), at(320.0, 540.0)]
   projections = inverter.project_all(ideals)
   expect projections == ideals.map(ideal => inverter.project(ideal))
@@ -18,12 +16,12 @@ test "an ideal pixel projects, unless it's beyond the fold or lands outside the 
   expect inverter.project_all([]) == []
 
   // The bare model draws the second one in the middle of the picture.
-  expect (camera_a.distort(ideals[1]) - at(345.2, 240.0)).length() < 1e-5
-  expect (camera_a.distort(ideals[2]) - at(320.0, 507.6)).length() < 1e-5
+  expect (barrel.distort(ideals[1]) - at(345.2, 240.0)).length() < 1e-5
+  expect (barrel.distort(ideals[2]) - at(320.0, 507.6)).length() < 1e-5
 }
 
 test "each point in space gets its pixel, or the first refusal that applies" {
-  inverter = Inverter(camera_a, 640, 480)
+  inverter = barrel_inverter()
   projections = inverter.project_points([
     in_space(1.0, 0.5, 2.5),
     in_space(-1.0, -0.5, -2.5),
@@ -48,7 +46,7 @@ test "each point in space gets its pixel, or the first refusal that applies" {
 }
 
 test "a coordinate that isn't finite is outside the image, and not beyond the fold" {
-  inverter = Inverter(camera_a, 640, 480)
+  inverter = barrel_inverter()
   odd = each(F64.nan(), F64.infinity(), -F64.infinity())
   for ideal in [at(odd, 9.0), at(9.0, odd)] {
     expect inverter.project(ideal) == :refused(:outside_image)
@@ -61,18 +59,18 @@ test "a coordinate that isn't finite is outside the image, and not beyond the fo
 
 test "a ray that overflows is beyond the fold, or outside the image if there's no fold" {
   point = each(in_space(1e300, 0.0, 1e-300), in_space(1e200, 1e200, 1.0))
-  expect Inverter(camera_a, 640, 480).project_point(point) == :refused(:beyond_fold)
+  expect barrel_inverter().project_point(point) == :refused(:beyond_fold)
   expect Inverter(pinhole, 640, 480).project_point(point) == :refused(:outside_image)
 }
 
 test "only a point's direction counts, however near or far it is" {
   size = each(1e-310, 1e307)
   point = in_space(size, 0.5 * size, 2.5 * size)
-  expect lands_at(Inverter(camera_a, 640, 480).project_point(point), 508.0, 334.0)
+  expect lands_at(barrel_inverter().project_point(point), 508.0, 334.0)
 }
 
 test "a ray on the fold projects, and the next float doesn't" {
-  inverter = Inverter(camera_a, 700, 480)
+  inverter = Inverter(barrel, 700, 480)
   radius = inverter.fold_radius()
   expect radius.is_near(1.05409, 1e-5)
   expect inverter.project_point(in_space(radius, 0.0, 1.0)) is :distorted(_)

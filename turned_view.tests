@@ -1,16 +1,13 @@
 import random { Rng }
-import ./test/helpers/answers { lands_at }
-import ./test/helpers/cameras { camera_a }
+import ./test/helpers/answers { is_at, lands_at }
+import ./test/helpers/cameras { barrel, barrel_inverter, half_size_view }
 import ./test/helpers/geometry { at }
 import ./test/helpers/plain_solution { random_sighting, rounded_solution }
 import ./test/helpers/random_cameras { Tangential, random_camera }
 import ./test/helpers/random_numbers { at_any_scale, within }
-import ./test/helpers/rotations { no_turn, random_rotation }
+import ./test/helpers/rotations { no_turn, pan, random_rotation }
 import ./test/helpers/tolerances { tolerance_met }
 import ./view { View }
-
-// It looks about 16 degrees to the right.
-const pan: Matrix = [[0.96, 0.0, -0.28], [0.0, 1.0, 0.0], [0.28, 0.0, 0.96]]
 
 const rounded_pan: Matrix = [[0.9848, 0.0, -0.1736], [0.0, 1.0, 0.0], [0.1736, 0.0, 0.9848]]
 
@@ -21,14 +18,6 @@ const oblique: Matrix = [[0.9584, -0.096, 0.2688], [0.2112, 0.872, -0.4416], [-0
 const to_the_right: Matrix = [[0.0, 0.0, -1.0], [0.0, 1.0, 0.0], [1.0, 0.0, 0.0]]
 
 const backward: Matrix = [[-1.0, 0.0, 0.0], [0.0, 1.0, 0.0], [0.0, 0.0, -1.0]]
-
-fn inverter_a() -> Inverter { Inverter(camera_a, 640, 480) }
-
-fn view_v() -> View { View(inverter_a(), 250.0, 250.0, 160.0, 120.0, 320, 240) }
-
-fn is_at(outcome: TurnedOutcome, x: F64, y: F64) -> Bool {
-  outcome is :ideal(position) and (position - at(x, y)).length() <= 1e-5
-}
 
 fn random_view(edit rng: Rng, strength: Tangential, tolerance: F64) -> View {
   inverter = Inverter(random_camera(edit rng, strength, at(640.0, 480.0)), 640, 480, tolerance)
@@ -43,7 +32,7 @@ fn seen_from(view: TurnedView, point: Point3) -> Point3 {
 }
 
 test "a turned view keeps the view's numbers, and its matrix as it was given" {
-  view = view_v()
+  view = half_size_view()
   turned = view.turned(rounded_pan)
   expect turned.inverter == view.inverter and turned.camera == view.camera
   expect (turned.width, turned.height) == (320, 240)
@@ -51,25 +40,25 @@ test "a turned view keeps the view's numbers, and its matrix as it was given" {
 }
 
 test "turning again replaces the matrix" {
-  turned = view_v().turned(pan).turned(roll)
+  turned = half_size_view().turned(pan).turned(roll)
   expect turned.rotation == roll
-  expect turned == view_v().turned(roll)
+  expect turned == half_size_view().turned(roll)
 }
 
 test "a pan of 6 degrees is accepted at four places, and rejected at three" {
-  _ = view_v().turned([[0.9945, 0.0, -0.1045], [0.0, 1.0, 0.0], [0.1045, 0.0, 0.9945]])
+  _ = half_size_view().turned([[0.9945, 0.0, -0.1045], [0.0, 1.0, 0.0], [0.1045, 0.0, 0.9945]])
   three_places: Matrix = [[0.995, 0.0, -0.105], [0.0, 1.0, 0.0], [0.105, 0.0, 0.995]]
-  expect view_v().turned(three_places) fails :not_orthonormal
+  expect half_size_view().turned(three_places) fails :not_orthonormal
 }
 
 test "neither a view nor a turned one can be turned by a mirror" {
   mirror = [pan[1], pan[0], pan[2]]
-  expect view_v().turned(mirror) fails :mirrored
-  expect view_v().turned(pan).turned(mirror) fails :mirrored
+  expect half_size_view().turned(mirror) fails :mirrored
+  expect half_size_view().turned(pan).turned(mirror) fails :mirrored
 }
 
 fn turning_message(rows: Matrix) -> Text {
-  _ = view_v().turned(rows) catch e { return "{e}" }
+  _ = half_size_view().turned(rows) catch e { return "{e}" }
   panic("the matrix was accepted")
 }
 
@@ -84,7 +73,7 @@ test "a matrix with several faults is rejected for the first, in words" {
 }
 
 test "a panned view projects to the right, and the first view stays as it was" {
-  view = view_v()
+  view = half_size_view()
   panned = view.turned(pan)
   expect lands_at(panned.project(at(160.0, 120.0)), 462.111545, 240.0)
   expect lands_at(panned.project(at(100.0, 150.0)), 344.027566, 298.131208)
@@ -92,27 +81,27 @@ test "a panned view projects to the right, and the first view stays as it was" {
 }
 
 test "a view that's turned twice projects by the second matrix alone" {
-  expect lands_at(view_v().turned(pan).turned(roll).project(at(210.0, 20.0)), 508.0, 334.0)
+  expect lands_at(half_size_view().turned(pan).turned(roll).project(at(210.0, 20.0)), 508.0, 334.0)
 }
 
 test "a view that's turned about all three axes projects" {
-  view = view_v().turned(oblique)
+  view = half_size_view().turned(oblique)
   expect lands_at(view.project(at(210.0, 20.0)), 281.167792, 291.287822)
   expect view.project(at(160.0, 120.0)) == :refused(:outside_image)
 }
 
 test "a turned view projects nothing from behind the camera or beyond the fold" {
-  expect view_v().turned(backward).project(at(160.0, 120.0)) == :refused(:behind_camera)
+  expect half_size_view().turned(backward).project(at(160.0, 120.0)) == :refused(:behind_camera)
 
   // These look 90, 60 and 22 degrees to the right of the camera's axis.
-  view = view_v().turned(to_the_right)
+  view = half_size_view().turned(to_the_right)
   expect view.project(at(160.0, 120.0)) == :refused(:behind_camera)
   expect view.project(at(16.0, 120.0)) == :refused(:beyond_fold)
   expect lands_at(view.project(at(-465.0, 245.0)), 508.0, 334.0)
 }
 
 test "a position is outside the image if it isn't finite, or its direction overflows" {
-  view = View(inverter_a(), 0.5, 0.5, 0.0, 0.0, 1, 1).turned(each(no_turn, oblique, backward))
+  view = View(barrel_inverter(), 0.5, 0.5, 0.0, 0.0, 1, 1).turned(each(no_turn, oblique, backward))
   odd = each(F64.nan(), F64.infinity(), -F64.infinity(), F64.max_value())
   expect view.project(at(odd, 0.0)) == :refused(:outside_image)
   expect view.project(at(0.0, odd)) == :refused(:outside_image)
@@ -140,7 +129,7 @@ test "the position at which any turned view sees a point projects as the point d
 }
 
 test "a panned view's table holds its pixel centers, row by row" {
-  entries = View(inverter_a(), 5.0, 4.0, 1.5, 0.5, 3, 2).turned(pan).resampling_table()
+  entries = View(barrel_inverter(), 5.0, 4.0, 1.5, 0.5, 3, 2).turned(pan).resampling_table()
   expected = [
     at(363.209619, 240.0),
     at(462.111545, 240.0),
@@ -156,12 +145,12 @@ test "a panned view's table holds its pixel centers, row by row" {
 
 test "a turned view's table has the same limit" {
   (width, height) = each((17, 5_882_353), (Int.max_value(), Int.max_value()))
-  view = View(inverter_a(), 250.0, 250.0, 160.0, 120.0, width, height).turned(pan)
+  view = View(barrel_inverter(), 250.0, 250.0, 160.0, 120.0, width, height).turned(pan)
   expect view.resampling_table() fails :too_many_entries
 }
 
 test "a fitted view turns like any other, and may then have blanks" {
-  filled = inverter_a().fit_view(64, 48, :filled)
+  filled = barrel_inverter().fit_view(64, 48, :filled)
   expect filled.turned(no_turn).resampling_table() == filled.resampling_table()
 
   panned = filled.turned(pan)
@@ -170,7 +159,7 @@ test "a fitted view turns like any other, and may then have blanks" {
 }
 
 test "a panned view undistorts a list to its own positions, even outside its rectangle" {
-  view = view_v().turned(pan)
+  view = half_size_view().turned(pan)
   outcomes =
     view.undistort_all([at(320.0, 240.0), at(508.0, 334.0), at(132.0, 334.0), at(-1.0, 240.0)])
   expect outcomes.size == 4
@@ -182,15 +171,15 @@ test "a panned view undistorts a list to its own positions, even outside its rec
 }
 
 test "a view that's turned twice undistorts by the second matrix alone" {
-  expect is_at(view_v().turned(pan).turned(roll).undistort(at(508.0, 334.0)), 210.0, 20.0)
+  expect is_at(half_size_view().turned(pan).turned(roll).undistort(at(508.0, 334.0)), 210.0, 20.0)
 }
 
 test "a view that's turned about all three axes undistorts" {
-  expect is_at(view_v().turned(oblique).undistort(at(508.0, 334.0)), 340.804388, 67.806216)
+  expect is_at(half_size_view().turned(oblique).undistort(at(508.0, 334.0)), 340.804388, 67.806216)
 }
 
 test "a pixel that's behind the view, or square to its side, has no position" {
-  view = view_v().turned(to_the_right)
+  view = half_size_view().turned(to_the_right)
   expect is_at(view.undistort(at(508.0, 334.0)), -465.0, 245.0)
   expect view.undistort(at(132.0, 334.0)) == :refused(:behind_view)
   expect view.undistort(at(320.0, each(240.0, 100.0))) == :refused(:behind_view)
@@ -198,7 +187,7 @@ test "a pixel that's behind the view, or square to its side, has no position" {
 
 test "an inverter's refusals come before being behind the view" {
   pixels = [at(-1.0, 240.0), at(F64.nan(), 240.0), at(0.0, 0.0), at(508.0, 334.0)]
-  expect view_v().turned(backward).undistort_all(pixels) == [
+  expect half_size_view().turned(backward).undistort_all(pixels) == [
     :refused(:outside_image),
     :refused(:outside_image),
     :refused(:beyond_fold),
@@ -208,7 +197,7 @@ test "an inverter's refusals come before being behind the view" {
 
 test "a pixel that's just in front of the view is answered, however loose the tolerance" {
   // The axis is within the tolerance of this pixel, but it's square to the view's side.
-  view = View(Inverter(camera_a, 640, 480, 100.0), 250.0, 250.0, 160.0, 120.0, 320, 240)
+  view = half_size_view(Inverter(barrel, 640, 480, 100.0))
   turned = view.turned(to_the_right)
   expect turned.undistort(at(321.0, 240.0)) is :ideal(position)
     and lands_at(turned.project(position), 321.0, 240.0)
@@ -218,16 +207,16 @@ test "a pixel that's just behind the view gets a position if the tolerance reach
   // The view's side crosses the middle row at (8.28125, 240).
   rows: Matrix = [[0.6, 0.0, -0.8], [0.0, 1.0, 0.0], [0.8, 0.0, 0.6]]
   pixel = at(8.28, 240.0)
-  expect view_v().turned(rows).undistort(pixel) == :refused(:behind_view)
+  expect half_size_view().turned(rows).undistort(pixel) == :refused(:behind_view)
 
-  loose = View(Inverter(camera_a, 640, 480, 0.5), 250.0, 250.0, 160.0, 120.0, 320, 240).turned(rows)
+  loose = half_size_view(Inverter(barrel, 640, 480, 0.5)).turned(rows)
   expect loose.undistort(pixel) is :ideal(position)
     and loose.project(position) is :distorted(again)
     and (again - pixel).length() <= 0.5
 }
 
 test "a pixel is refused if a turned view's positions are too coarse to reach the tolerance" {
-  view = View(inverter_a(), 1e-9, 1e-9, 160.0, 120.0, 320, 240).turned(pan)
+  view = View(barrel_inverter(), 1e-9, 1e-9, 160.0, 120.0, 320, 240).turned(pan)
   expect view.undistort(at(508.0, 334.0)) == :refused(:no_convergence)
 }
 
@@ -278,7 +267,7 @@ test "any turned view answers at the finest tolerance that the rounded solution 
 }
 
 test "turning by the identity changes no position" {
-  (view, pixel) = (view_v(), at(each(100.0, 320.0, 508.0), each(150.0, 240.0, 334.0)))
+  (view, pixel) = (half_size_view(), at(each(100.0, 320.0, 508.0), each(150.0, 240.0, 334.0)))
   expect view.undistort(pixel) is :ideal(position)
     and view.turned(no_turn).undistort(pixel) == :ideal(position)
 }

@@ -1,7 +1,7 @@
 import math { tau }
 import random { Rng }
 import ./test/helpers/cameras {
-  camera_a, camera_b, dented_lens, off_axis_lens, rescaled, unit_camera,
+  barrel, dented_lens, large_sensor, off_axis_lens, pinhole, rescaled, unit_camera,
 }
 import ./test/helpers/geometry { at, circle, is_inside, toward }
 import ./test/helpers/plain_solution { Sighting, random_sighting, rounded_solution }
@@ -12,10 +12,8 @@ import ./test/helpers/random_numbers { at_any_scale, within }
 import ./test/helpers/rotations { no_turn }
 import ./test/helpers/tolerances { finest_tolerance, tolerance_met }
 
-const pinhole = Calibration { fx: 500.0, fy: 500.0, cx: 320.0, cy: 240.0 }
-
 // It folds at r = 2/3, which it sends to 4/9. That's 222.2 pixels from the principal point.
-const barrel = Calibration { ..pinhole, k1: -0.75 }
+const strong_barrel = Calibration { ..pinhole, k1: -0.75 }
 
 const webcam = Calibration {
   fx: 458.654,
@@ -83,7 +81,8 @@ test "it agrees with answers worked out to 50 digits by another solver" {
 }
 
 test "the principal point stays where it is" {
-  expect Inverter(each(pinhole, barrel), 640, 480).ideal_of(at(320.0, 240.0)) == at(320.0, 240.0)
+  expect Inverter(each(pinhole, strong_barrel), 640, 480).ideal_of(at(320.0, 240.0))
+    == at(320.0, 240.0)
 }
 
 test "the tolerance is a millionth of a pixel if it's left out" {
@@ -177,11 +176,11 @@ test "the image includes its edges, and nothing past them" {
 test "a pixel that isn't finite is outside the image" {
   odd = each(F64.nan(), F64.infinity(), -F64.infinity())
   pixel = each(at(odd, 9.0), at(9.0, odd))
-  expect Inverter(barrel, 640, 480).undistort(pixel) == :refused(:outside_image)
+  expect Inverter(strong_barrel, 640, 480).undistort(pixel) == :refused(:outside_image)
 }
 
 test "a pixel is answered up to the fold, and refused past it" {
-  inverter = Inverter(barrel, 640, 480)
+  inverter = Inverter(strong_barrel, 640, 480)
   expect inverter.fold_radius().is_near(2.0 / 3.0, 1e-15)
   for direction in circle(2000.0 / 9.0, 12) {
     expect inverter.undistort(at(320.0, 240.0) + direction * (1.0 - 1e-12)) is :ideal(_)
@@ -198,20 +197,20 @@ test "a pixel is refused if its only solution is on the far side of the fold" {
 }
 
 test "a lens that only just fails to fold isn't flagged, and answers where it's almost flat" {
-  inverter = Inverter(Calibration { ..camera_a, k1: -0.5, k2: 0.1126 }, 640, 480)
+  inverter = Inverter(Calibration { ..barrel, k1: -0.5, k2: 0.1126 }, 640, 480)
   expect inverter.fold_radius() == F64.infinity() and not inverter.folds_before_corners
   expect (inverter.ideal_of(at(628.0, 240.0)) - at(883.30, 240.0)).length() <= 0.01
   expect (inverter.ideal_of(at(629.0, 240.0)) - at(956.92, 240.0)).length() <= 0.01
 }
 
 test "a lens that only just folds is flagged, and refuses what's past that" {
-  inverter = Inverter(Calibration { ..camera_a, k1: -0.5, k2: 0.1124 }, 640, 480)
+  inverter = Inverter(Calibration { ..barrel, k1: -0.5, k2: 0.1124 }, 640, 480)
   expect inverter.fold_radius().is_near(1.137863, 1e-6) and inverter.folds_before_corners
   expect inverter.undistort(at(each(628.0, 629.0), 240.0)) == :refused(:beyond_fold)
 }
 
 test "one fold radius holds in every direction, even on a side that never folds" {
-  lens = Calibration { ..camera_a, k1: -0.5, k2: 0.1126, p2: 0.001 }
+  lens = Calibration { ..barrel, k1: -0.5, k2: 0.1126, p2: 0.001 }
   inverter = Inverter(lens, 640, 480)
   expect inverter.fold_radius().is_near(1.109470, 1e-6) and inverter.folds_before_corners
 
@@ -248,7 +247,8 @@ test "an ordinary lens reaches a tolerance of 2e-15 of the image's longer side, 
 
 test "a crop answers every whole-number pixel at the README's finest tolerance" {
   side = each(64, 128, 500)
-  inverter = Inverter(camera_b, side, side, finest_tolerance(camera_b, at(F64(side), F64(side))))
+  inverter =
+    Inverter(large_sensor, side, side, finest_tolerance(large_sensor, at(F64(side), F64(side))))
   for y in 0..=side {
     for x in 0..=side { inverter.expect_answer(at(F64(x), F64(y))) }
   }
@@ -256,27 +256,31 @@ test "a crop answers every whole-number pixel at the README's finest tolerance" 
 
 test "a crop refuses a pixel at a tolerance that its rounded solution misses" {
   (pixel, ideal) = (at(27.0, 0.0), at(-203.777181, -155.384857))
-  sighting = Sighting { pixel, ray: camera_b.normalize(ideal) }
-  solution = rounded_solution(camera_b, sighting, camera_b, no_turn)
-  expect (camera_b.distort(solution) - pixel).length().is_near(4.5e-13, 1e-14)
-  expect Inverter(camera_b, 128, 128, 2.56e-13).undistort(pixel) == :refused(:no_convergence)
-  expect (Inverter(camera_b, 128, 128, 5.472e-12).ideal_of(pixel) - ideal).length() <= 1e-6
+  sighting = Sighting { pixel, ray: large_sensor.normalize(ideal) }
+  solution = rounded_solution(large_sensor, sighting, large_sensor, no_turn)
+  expect (large_sensor.distort(solution) - pixel).length().is_near(4.5e-13, 1e-14)
+  expect Inverter(large_sensor, 128, 128, 2.56e-13).undistort(pixel) == :refused(:no_convergence)
+  expect (Inverter(large_sensor, 128, 128, 5.472e-12).ideal_of(pixel) - ideal).length() <= 1e-6
 }
 
 test "at a very fine tolerance, a pixel is answered if its rounded solution lands on it" {
-  frame = Inverter(camera_b, 5472, 3648, 1e-12)
+  frame = Inverter(large_sensor, 5472, 3648, 1e-12)
   expect frame.ideal_of(at(480.0, 2910.0)) == at(379.22581271083317, 2958.5109784556894)
   frame.expect_answer(at(5383.0, 2439.0))
-  Inverter(camera_b, 500, 500, 1e-12).expect_answer(at(449.0, 436.0))
+  Inverter(large_sensor, 500, 500, 1e-12).expect_answer(at(449.0, 436.0))
 
-  small = Inverter(camera_a, 640, 480, 1e-13)
+  small = Inverter(barrel, 640, 480, 1e-13)
   expect small.ideal_of(at(620.0, 160.0)) == at(679.9370680214935, 144.01678186093505)
   expect small.ideal_of(at(514.0, 216.0)) == at(524.4052832122171, 214.7127484685917)
 }
 
 test "the plain version rounds a solution as a solver with 50 digits does" {
-  sighting = Sighting { pixel: at(449.0, 436.0), ray: camera_b.normalize(at(329.8669, 363.6971)) }
-  expect rounded_solution(camera_b, sighting, camera_b, no_turn)
+  sighting = Sighting {
+    pixel: at(449.0, 436.0),
+    ray: large_sensor.normalize(at(329.8669, 363.6971)),
+  }
+
+  expect rounded_solution(large_sensor, sighting, large_sensor, no_turn)
     == at(329.86692390882877, 363.6971099193067)
 }
 
@@ -342,7 +346,7 @@ fn setup_message(camera: Calibration, width: Int, tolerance: F64) -> Text {
 }
 
 test "a setup with several faults is rejected for the first, in words" {
-  var camera = Calibration { ..camera_a, fx: 0.0, cx: F64.nan(), k1: 1e101 }
+  var camera = Calibration { ..barrel, fx: 0.0, cx: F64.nan(), k1: 1e101 }
   expect setup_message(camera, 0, 0.0) == "fx and fy must be finite and above 0"
   camera.fx = 500.0
   expect setup_message(camera, 0, 0.0) == "cx and cy must be finite"
@@ -358,7 +362,7 @@ test "an image can be one pixel, with its principal point elsewhere" {
 }
 
 test "a batch keeps each refusal in its pixel's place" {
-  inverter = Inverter(barrel, 640, 480)
+  inverter = Inverter(strong_barrel, 640, 480)
   pixels = [at(0.0, 0.0), at(400.0, 200.0), at(F64.nan(), 5.0), at(320.0, 240.0), at(400.0, 200.0)]
   moved = inverter.undistort(at(400.0, 200.0))
   expect moved is :ideal(_)
@@ -377,7 +381,7 @@ test "a lens is flagged just when its fold comes before the corners" {
 
 test "any one corner beyond the fold raises the flag" {
   // Only the farthest corner is over 222.2 pixels from the principal point.
-  lens = Calibration { ..barrel, cx: each(30.0, 170.0), cy: each(30.0, 170.0) }
+  lens = Calibration { ..strong_barrel, cx: each(30.0, 170.0), cy: each(30.0, 170.0) }
   expect Inverter(lens, 200, 200).folds_before_corners
   expect not Inverter(Calibration { ..lens, cx: 100.0 }, 200, 200).folds_before_corners
 }

@@ -1,6 +1,6 @@
 import random
-import ./test/helpers/answers { lands_at }
-import ./test/helpers/cameras { camera_a }
+import ./test/helpers/answers { is_at, lands_at }
+import ./test/helpers/cameras { barrel_inverter, half_size_view }
 import ./test/helpers/geometry { at }
 import ./test/helpers/plain_solution { random_sighting, rounded_solution }
 import ./test/helpers/random_cameras { Tangential, random_camera }
@@ -8,22 +8,14 @@ import ./test/helpers/random_numbers { at_any_scale, within }
 import ./test/helpers/rotations { no_turn }
 import ./test/helpers/tolerances { tolerance_met }
 
-fn inverter_a() -> Inverter { Inverter(camera_a, 640, 480) }
-
-fn half_size_view() -> View { View(inverter_a(), 250.0, 250.0, 160.0, 120.0, 320, 240) }
-
-fn is_at(outcome: Outcome, x: F64, y: F64) -> Bool {
-  outcome is :ideal(position) and (position - at(x, y)).length() <= 1e-5
-}
-
 test "a view's numbers can be read back" {
-  view = View(inverter_a(), fx: 1.0, fy: 2.0, cx: -3.0, cy: 4.0, width: 5, height: 6)
+  view = View(barrel_inverter(), fx: 1.0, fy: 2.0, cx: -3.0, cy: 4.0, width: 5, height: 6)
   expect view.camera == Calibration { fx: 1.0, fy: 2.0, cx: -3.0, cy: 4.0 }
   expect (view.width, view.height) == (5, 6)
 }
 
 test "a view that makes no sense is rejected, with the reason" {
-  inverter = inverter_a()
+  inverter = barrel_inverter()
   for bad in [0.0, -1.0, F64.nan(), F64.infinity()] {
     expect View(inverter, bad, 1.0, 0.0, 0.0, 1, 1) fails :bad_focal_length
     expect View(inverter, 1.0, bad, 0.0, 0.0, 1, 1) fails :bad_focal_length
@@ -58,7 +50,7 @@ test "a view projects its own positions, even outside its rectangle" {
 
 test "a pixel is refused if the view's positions are too coarse to reach the tolerance" {
   // Floats near 160 are 3e-14 apart, which this view makes 0.014 distorted pixels.
-  view = View(inverter_a(), 1e-9, 1e-9, 160.0, 120.0, 320, 240)
+  view = View(barrel_inverter(), 1e-9, 1e-9, 160.0, 120.0, 320, 240)
   expect view.undistort(at(508.0, 334.0)) == :refused(:no_convergence)
 }
 
@@ -104,7 +96,7 @@ test "any view answers at the finest tolerance that the rounded solution meets" 
 }
 
 test "a table holds the projections of the pixel centers, row by row" {
-  entries = View(inverter_a(), 2.5, 2.0, 0.5, 0.5, 4, 2).resampling_table()
+  entries = View(barrel_inverter(), 2.5, 2.0, 0.5, 0.5, 4, 2).resampling_table()
   expect entries.size == 8
   expect lands_at(entries[0], 320.0, 240.0) and lands_at(entries[1], 510.4, 240.0)
   expect entries[2..4] == [:refused(:outside_image), :refused(:beyond_fold)]
@@ -120,7 +112,7 @@ test "a view that's too large for a table still projects" {
     (Int.max_value(), Int.max_value()),
   )
 
-  view = View(inverter_a(), 250.0, 250.0, 160.0, 120.0, width, height)
+  view = View(barrel_inverter(), 250.0, 250.0, 160.0, 120.0, width, height)
   expect view.resampling_table() fails :too_many_entries
   expect lands_at(view.project(at(260.0, 170.0)), 508.0, 334.0)
 }

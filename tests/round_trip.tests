@@ -3,16 +3,12 @@
 import random { Rng }
 import undistort { Calibration, Inverter, Matrix, Point, Projection, TurnedView, View }
 import ../test/helpers/answers { lands_at }
-import ../test/helpers/cameras { camera_a, pincushion }
+import ../test/helpers/cameras { barrel, half_size_view, pincushion }
 import ../test/helpers/geometry { at, toward }
 import ../test/helpers/random_cameras { Tangential, ordinary_camera, random_camera }
 import ../test/helpers/random_numbers { at_any_scale, within }
-import ../test/helpers/rotations { random_rotation }
+import ../test/helpers/rotations { pan, random_rotation }
 import ../test/helpers/tolerances { finest_tolerance }
-
-const pan: Matrix = [[0.96, 0.0, -0.28], [0.0, 1.0, 0.0], [0.28, 0.0, 0.96]]
-
-fn view_v(inverter: Inverter) -> View { View(inverter, 250.0, 250.0, 160.0, 120.0, 320, 240) }
 
 fn border_pixels(width: Size, height: Size) -> List<Point> {
   var pixels = List<Point>()
@@ -82,7 +78,7 @@ fn expect_round_trips(edit rng: Rng, lens: Calibration, size: Point, tolerance: 
 
 test "a corner undistorts to its solution, and projects back" {
   (inverter, corner) = (Inverter(pincushion, 640, 480), at(0.0, 0.0))
-  view = view_v(inverter)
+  view = half_size_view(inverter)
   expect inverter.undistort(corner) is :ideal(ideal)
     and (ideal - at(17.329645, 12.997234)).length() <= 1e-5
   expect view.undistort(corner) is :ideal(position)
@@ -92,7 +88,7 @@ test "a corner undistorts to its solution, and projects back" {
 
 test "each whole-number pixel on the border projects back" {
   inverter = Inverter(pincushion, 640, 480, each(1e-9, 1e-6, 0.5))
-  view = view_v(inverter)
+  view = half_size_view(inverter)
   panned = view.turned(pan)
   pixels = border_pixels(640, 480)
   expect pixels.size == 2240
@@ -130,7 +126,7 @@ test "on an ordinary lens, an answer projects back at the README's finest tolera
 test "an answer projects back where the fold crosses an edge" (seed: Int) {
   // The principal point is left of the image, so moving in from the left edge leads to the fold.
   var rng = random.new(seed)
-  lens = Calibration { ..camera_a, cx: -340.0 * rng.float(), cy: 0.0, p1: within(edit rng, 0.002) }
+  lens = Calibration { ..barrel, cx: -340.0 * rng.float(), cy: 0.0, p1: within(edit rng, 0.002) }
   inverter = Inverter(lens, 640, 480, at_any_scale(edit rng, 1e-9, 10.0))
   var crossing = 0.0
   for halvings in 0..60 {
@@ -150,7 +146,7 @@ test "an answer projects back where the side of a turned view crosses an edge" (
   var rng = random.new(seed)
   (side, tolerance) = (toward(within(edit rng, 0.6)), at_any_scale(edit rng, 1e-6, 30.0))
   lens = Calibration { ..pincushion, k1: rng.float() }
-  view = view_v(Inverter(lens, 640, 480, tolerance))
+  view = half_size_view(Inverter(lens, 640, 480, tolerance))
     .turned([[0.0, 0.0, 1.0], [side.x, side.y, 0.0], [-side.y, side.x, 0.0]])
   crossing = 240.0 - 320.0 * side.y / side.x
   for _ in 0..20 {
@@ -165,8 +161,10 @@ test "an answer only moves if it didn't project back, and then does" (seed: Int)
   var rng = random.new(seed)
   lens = Calibration { ..pincushion, k1: within(edit rng, 0.2) }
   tolerance = each(1e-300, 1e-13, 1e-6, 0.5)
-  (view, wider) =
-    (view_v(Inverter(lens, 640, 480, tolerance)), view_v(Inverter(lens, 700, 480, tolerance)))
+  (view, wider) = (
+    half_size_view(Inverter(lens, 640, 480, tolerance)),
+    half_size_view(Inverter(lens, 700, 480, tolerance)),
+  )
   (panned, wider_panned) = (view.turned(pan), wider.turned(pan))
   for _ in 0..10 {
     pixel = at(640.0, 240.0 + within(edit rng, 200.0))
@@ -182,7 +180,7 @@ test "an answer only moves if it didn't project back, and then does" (seed: Int)
 
 test "an answer on an edge that projects back has the bits that it always had" {
   (inverter, pixel) = (Inverter(pincushion, 640, 480), at(640.0, 101.0))
-  view = view_v(inverter)
+  view = half_size_view(inverter)
   expect inverter.undistort(pixel) == :ideal(at(626.3320645244912, 106.93700947217414))
   expect view.undistort(pixel) == :ideal(at(313.1660322622456, 53.46850473608707))
   expect view.turned(pan).undistort(pixel) == :ideal(at(228.08330722597003, 61.203010886770485))
@@ -191,7 +189,7 @@ test "an answer on an edge that projects back has the bits that it always had" {
 test "a pixel keeps its answer if the whole image is just behind a turned view" {
   // The view's side is a pixel left of the image, and the answer lands just past that.
   lens = Calibration { ..pincushion, k1: 0.0, cx: -2.0 }
-  view = view_v(Inverter(lens, 640, 480, 10.0))
+  view = half_size_view(Inverter(lens, 640, 480, 10.0))
     .turned([[0.002, 0.0, 1.0], [0.0, 1.0, 0.0], [-1.0, 0.0, 0.002]])
   expect view.undistort(at(0.0, 240.0)) is :ideal(position)
     and view.project(position) == :refused(:outside_image)

@@ -1,25 +1,37 @@
-// Cameras that several tests use.
+// The cameras, and the inverter and the view, that several tests use.
 
 import /calibration { Calibration }
+import /undistort { Inverter }
+import /view { View }
 
 // With this camera, pixels and normalized coordinates are the same.
 pub const unit_camera = Calibration { fx: 1.0, fy: 1.0, cx: 0.0, cy: 0.0 }
 
+// A camera of 640 by 480 with no distortion.
+pub const pinhole = Calibration { fx: 500.0, fy: 500.0, cx: 320.0, cy: 240.0 }
+
 // The barrel lens of the README, without its tangential term. At 640 by 480, it folds before the
 // corners, at a radius of 1.05409.
-pub const camera_a = Calibration { fx: 500.0, fy: 500.0, cx: 320.0, cy: 240.0, k1: -0.3 }
+pub const barrel = Calibration { ..pinhole, k1: -0.3 }
 
 // Its answers overshoot, so for a pixel on an edge they tend to land outside the image.
-pub const pincushion = Calibration { ..camera_a, k1: 0.1 }
+pub const pincushion = Calibration { ..pinhole, k1: 0.1 }
 
 // An ordinary lens on a camera of 5472 by 3648. A smaller image is a crop of its top left corner.
-pub const camera_b = Calibration { fx: 4000.0, fy: 4000.0, cx: 2736.0, cy: 1824.0, k1: -0.1 }
+pub const large_sensor = Calibration { fx: 4000.0, fy: 4000.0, cx: 2736.0, cy: 1824.0, k1: -0.1 }
 
 // A lens that first folds to either side of the line of its tangential terms, and not on it.
 pub const off_axis_lens = Calibration { ..unit_camera, k1: 3.41, k2: -1.57, k3: 0.38, p2: 1.0 }
 
 // A lens that folds on that line, with a dent in its outline there.
 pub const dented_lens = Calibration { ..unit_camera, k1: 2.25, k2: -0.6, p2: 0.83 }
+
+pub fn barrel_inverter() -> Inverter { Inverter(barrel, 640, 480) }
+
+// Returns a view that sees what `pinhole` does, at 320 by 240.
+pub fn half_size_view(inverter: Inverter = barrel_inverter()) -> View {
+  View(inverter, 250.0, 250.0, 160.0, 120.0, 320, 240)
+}
 
 // Returns the same lens, measured in normalized units that are 2^exponent times as long. It moves
 // each pixel just as before.

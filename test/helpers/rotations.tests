@@ -8,6 +8,9 @@ import ./random_numbers { within }
 
 pub const no_turn: Matrix = [[1.0, 0.0, 0.0], [0.0, 1.0, 0.0], [0.0, 0.0, 1.0]]
 
+// It looks about 16 degrees to the right.
+pub const pan: Matrix = [[0.96, 0.0, -0.28], [0.0, 1.0, 0.0], [0.28, 0.0, 0.96]]
+
 // Returns any rotation, with each entry off by up to `error`. That's close to the most allowed if
 // it's left out.
 pub fn random_rotation(edit rng: Rng, error: F64 = 0.00025) -> Matrix {
