@@ -3,7 +3,7 @@
 import /point { Point }
 import /projection { Projection }
 import /turned_view { TurnedOutcome }
-import /undistort { Outcome }
+import /undistort { Inverter, Outcome }
 import ./geometry { at }
 
 // What undistorting returns, with or without a turn.
@@ -27,4 +27,16 @@ pub fn is_at(outcome: any AnyOutcome, x: F64, y: F64) -> Bool {
 
 pub fn lands_at(projection: Projection, x: F64, y: F64) -> Bool {
   projection is :distorted(pixel) and (pixel - at(x, y)).length() <= 1e-5
+}
+
+pub fn ideal_of(inverter: Inverter, pixel: Point) -> Point {
+  match inverter.undistort(pixel) {
+    :ideal(ideal) => ideal
+    :refused(reason) => panic("{pixel} was refused: {reason}")
+  }
+}
+
+pub fn expect_answer(inverter: Inverter, pixel: Point) {
+  again = inverter.calibration.distort(ideal_of(inverter, pixel))
+  expect (again - pixel).length() <= inverter.tolerance
 }
