@@ -230,7 +230,8 @@ test "any turned view answers each pixel that's in front of it, to within the to
   lens = view.inverter.calibration
   exact = Inverter(lens, 640, 480, 1e-9)
   for _ in 0..50 {
-    // These keep the tolerance away from the edges, so that an answer projects.
+    // In the middle of the image, even a pixel that's just behind the view projects back if it gets
+    // a position. test/round_trip.tests tries the edges.
     pixel = at(320.0 + within(edit rng, 219.0), 240.0 + within(edit rng, 139.0))
     outcome = view.undistort(pixel)
     :ideal(ideal) = exact.undistort(pixel) else {

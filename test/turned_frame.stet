@@ -9,11 +9,11 @@ const height = 1080
 const camera = Calibration { fx: 900.0, fy: 900.0, cx: 960.0, cy: 540.0, k1: -0.05 }
 
 // It looks 60 degrees to the right, and is rounded as in a calibration file.
-const pan: Matrix = [[0.5, 0.0, -0.866], [0.0, 1.0, 0.0], [0.866, 0.0, 0.5]]
+const wide_pan: Matrix = [[0.5, 0.0, -0.866], [0.0, 1.0, 0.0], [0.866, 0.0, 0.5]]
 
 fn main() -> u8 {
-  view =
-    View(Inverter(camera, width, height), 700.0, 700.0, 960.0, 540.0, width, height).turned(pan)
+  view = View(Inverter(camera, width, height), 700.0, 700.0, 960.0, 540.0, width, height)
+    .turned(wide_pan)
   centers = List.filled_by(width * height, i => {
     Point { x: F64(i % width) + 0.5, y: F64(i / width) + 0.5 }
   })

@@ -2,13 +2,13 @@
 
 import random { Rng }
 import undistort { Calibration, Inverter, Matrix, Point, Projection, TurnedView, View }
-import ../test/helpers/answers { lands_at }
-import ../test/helpers/cameras { barrel, half_size_view, pincushion }
-import ../test/helpers/geometry { at, toward }
-import ../test/helpers/random_cameras { Tangential, ordinary_camera, random_camera }
-import ../test/helpers/random_numbers { at_any_scale, within }
-import ../test/helpers/rotations { pan, random_rotation }
-import ../test/helpers/tolerances { finest_tolerance }
+import ./helpers/answers { lands_at }
+import ./helpers/cameras { barrel, half_size_view, pincushion }
+import ./helpers/geometry { at, toward }
+import ./helpers/random_cameras { Tangential, ordinary_camera, random_camera }
+import ./helpers/random_numbers { at_any_scale, within }
+import ./helpers/rotations { pan, random_rotation }
+import ./helpers/tolerances { finest_tolerance }
 
 fn border_pixels(width: Size, height: Size) -> List<Point> {
   var pixels = List<Point>()
@@ -44,6 +44,11 @@ fn inverter_of(lens: Calibration, size: Point, tolerance: F64) -> Inverter {
   Inverter(lens, size.x.to_int_clamped(), size.y.to_int_clamped(), tolerance)
 }
 
+// The view's size plays no part in a round trip.
+fn view_of(inverter: Inverter, camera: Calibration) -> View {
+  View(inverter, camera.fx, camera.fy, camera.cx, camera.cy, 4, 3)
+}
+
 // Returns a coordinate that's on an edge, within the tolerance of one, or anywhere.
 fn random_coordinate(edit rng: Rng, length: F64, tolerance: F64) -> F64 {
   gap = [0.0, min(tolerance, length), length][rng.below(3)] * rng.float()
@@ -58,12 +63,16 @@ fn expect_round_trips(edit rng: Rng, lens: Calibration, size: Point, tolerance: 
   offset = max(center.x.abs() * lens.fx / focal.x, center.y.abs() * lens.fy / focal.y)
   for_view = max(tolerance, 2e-15 * offset)
   for_turned = max(for_view, 2e-15 * max(lens.fx, lens.fy))
-  views = [for_view, for_turned, max(1e-8, finest_tolerance(lens, size))].map(each => {
-    View(inverter_of(lens, size, each), focal.x, focal.y, center.x, center.y, 4, 3)
-  })
+  camera = Calibration { fx: focal.x, fy: focal.y, cx: center.x, cy: center.y }
+  rows = random_rotation(edit rng)
 
-  (inverter, rows) = (inverter_of(lens, size, tolerance), random_rotation(edit rng))
-  (turned, exact) = (views[1].turned(rows), views[2].turned(rows))
+  inverter = inverter_of(lens, size, tolerance)
+  view = view_of(inverter_of(lens, size, for_view), camera)
+  turned = view_of(inverter_of(lens, size, for_turned), camera).turned(rows)
+
+  // This one's tolerance is fine enough to tell which pixels are really behind the turned view.
+  for_exact = max(1e-8, finest_tolerance(lens, size))
+  exact = view_of(inverter_of(lens, size, for_exact), camera).turned(rows)
   for _ in 0..40 {
     pixel = at(
       random_coordinate(edit rng, size.x, tolerance),
@@ -71,7 +80,7 @@ fn expect_round_trips(edit rng: Rng, lens: Calibration, size: Point, tolerance: 
     )
 
     if inverter.undistort(pixel) == :refused(:beyond_fold) { continue }
-    expect comes_back(inverter, pixel) and comes_back_in_view(views[0], pixel)
+    expect comes_back(inverter, pixel) and comes_back_in_view(view, pixel)
     expect comes_back_turned(turned, pixel) or exact.undistort(pixel) == :refused(:behind_view)
   }
 }
