@@ -17,10 +17,17 @@ fn main() {
   if inverter.folds_before_corners { Console.print("the corners can't be undistorted") }
 
   match inverter.undistort(Point { x: 100.0, y: 150.0 }) {
-    :ideal(ideal) => Console.print("{ideal.x.to_fixed(2)}, {ideal.y.to_fixed(2)}")  // 80.70, 141.96
+    :ideal(ideal) => Console.print("{ideal.x.to_fixed(2)}, {ideal.y.to_fixed(2)}")
     :refused(reason) => Console.print("{reason}")
   }
 }
+```
+
+It prints:
+
+```text
+the corners can't be undistorted
+80.70, 141.96
 ```
 
 demo/main.stet does the same for a list of pixels. One core does about 4 million pixels a second.
@@ -36,9 +43,9 @@ import lens/undistort { Calibration, Inverter, Point3 }
 fn main() {
   camera = Calibration { fx: 500.0, fy: 500.0, cx: 320.0, cy: 240.0, k1: -0.3 }
   landmarks = [
-    Point3 { x: 1.0, y: 0.5, z: 2.5 },  // Drawn at 508.0, 334.0
-    Point3 { x: 1.8, y: 0.0, z: 1.0 },  // Beyond the fold
-    Point3 { x: -1.0, y: -0.5, z: -2.5 },  // Behind the camera
+    Point3 { x: 1.0, y: 0.5, z: 2.5 },
+    Point3 { x: 1.8, y: 0.0, z: 1.0 },
+    Point3 { x: -1.0, y: -0.5, z: -2.5 },
   ]
 
   for projection in Inverter(camera, 640, 480).project_points(landmarks) {
@@ -48,6 +55,14 @@ fn main() {
     }
   }
 }
+```
+
+It prints:
+
+```text
+draw at 508.0, 334.0
+skip it: the point is beyond the radius where the lens model folds back
+skip it: the point is behind the camera
 ```
 
 ## A whole picture
@@ -69,8 +84,14 @@ fn main() {
     :refused(_) => 0  // A blank, which a filled view never has
   })
 
-  Console.print("{picture.size} pixels, with fx = {view.camera.fx.to_fixed(0)}")  // 307200, 459
+  Console.print("{picture.size} pixels, with fx = {view.camera.fx.to_fixed(0)}")
 }
+```
+
+It prints:
+
+```text
+307200 pixels, with fx = 459
 ```
 
 A fit takes about 10 ms at most. A table of 5472 by 3648 takes about a second, and 24 bytes an entry.
@@ -90,14 +111,21 @@ fn main() {
 
   // This looks about 16 degrees to the right.
   panned = view.turned([[0.96, 0.0, -0.28], [0.0, 1.0, 0.0], [0.28, 0.0, 0.96]])
-  Console.print("{panned.resampling_table().size} entries")  // 76800
+  Console.print("{panned.resampling_table().size} entries")
 
   // So the middle of the photo is left of the view's middle.
   match panned.undistort(Point { x: 320.0, y: 240.0 }) {
-    :ideal(at) => Console.print("{at.x.to_fixed(2)}, {at.y.to_fixed(2)}")  // 87.08, 120.00
+    :ideal(at) => Console.print("{at.x.to_fixed(2)}, {at.y.to_fixed(2)}")
     :refused(reason) => Console.print("{reason}")
   }
 }
+```
+
+It prints:
+
+```text
+76800 entries
+87.08, 120.00
 ```
 
 ## Pixel centers
