@@ -17,9 +17,6 @@
 8. A program that says `must not panic` can use every call, and be released.
 
 ## Other rules
-- An inverter or a view needs finite focal lengths above 0, a finite principal point, and a width and
-  a height of at least 1. The principal point may be outside the image. An inverter also needs a
-  finite tolerance above 0, and coefficients within ±1e100, since finding the fold could overflow.
 - A width or a height above 2^53 is rounded to the nearest float.
 - The first fold counts, even if the model becomes one-to-one again farther out. Tangential terms make
   it come sooner in some directions than in others. The fold radius is the soonest, and it holds in
